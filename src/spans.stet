@@ -1,0 +1,78 @@
+// The time that a record's samples cover, and whether another record follows on from it.
+//
+// A sample period needn't be a whole number of microseconds, so rates and ends are kept as exact
+// fractions. Rounding can then neither invent a gap nor hide one.
+import ./times { Micros, micros_per_second }
+
+// The product of two of the header's 16-bit numbers.
+type RateTerm = Int where 1 <= it <= 1 << 30
+
+// So many samples in so many seconds.
+pub data Rate { samples: RateTerm, seconds: RateTerm }
+
+// Returns the rate that a header gives, in lowest terms, so that equal rates compare equal. Each of
+// the two numbers multiplies the rate if it's positive, and divides it if it's negative. A factor
+// of 0 means that there's no rate, and a multiplier of 0 has no effect.
+pub fn rate_of(factor: i16, multiplier: i16) -> Rate? {
+  if factor == 0 { return none }
+  samples = max(Int(factor), 1) * max(Int(multiplier), 1)
+  seconds = max(-Int(factor), 1) * max(-Int(multiplier), 1)
+  common = samples.gcd(seconds)
+  Rate { samples: samples / common, seconds: seconds / common }
+}
+
+Rate is Shown {
+  fn text(self) -> Text {
+    if @seconds == 1 { "{@samples}Hz" } else { "{@samples}/{@seconds}Hz" }
+  }
+}
+
+pub type SampleCount = Int where 1 <= it <= 65_535
+
+// A span ends one period after its last sample, which is when the next record is expected. That's
+// `end_fraction / rate.samples` of a microsecond after `end`.
+pub type Span {
+  pub readonly start: Micros,
+  pub readonly count: SampleCount,
+  pub readonly rate: Rate,
+  pub readonly end: Micros,
+  pub readonly end_fraction: Int,
+} where start <= end and 0 <= end_fraction < rate.samples
+
+// Returns none if the span would end after the year 9999.
+pub fn span_of(start: Micros, count: SampleCount, rate: Rate) -> Span? {
+  length = i128(count) * rate.seconds * micros_per_second
+  end = try Micros.of(try Int.of(start + length / rate.samples))
+  Span { start, count, rate, end, end_fraction: Int(length % rate.samples) }
+}
+
+// Returns the time of a sample, rounded down to a microsecond.
+pub fn Span.sample_time(self, index: Int) -> Micros {
+  require 0 <= index < @count
+
+  Int(@start + i128(index) * @rate.seconds * micros_per_second / @rate.samples)
+}
+
+pub fn Span.ends_before(self, other: Span) -> Bool {
+  if @end != other.end { return @end < other.end }
+  @end_fraction * other.rate.samples < other.end_fraction * @rate.samples
+}
+
+// How far a record's start may miss the expected time without it being a gap or an overlap.
+pub type Tolerance = half_period | fixed(Allowance)
+
+pub type Allowance = Duration where it >= 0s, "can't be negative"
+
+pub type Arrival = early | on_time | late
+
+// Judges a record that starts at `next`, when it was expected at this span's end.
+pub fn Span.judge(self, next: Micros, tolerance: Tolerance) -> Arrival {
+  // Both are in microseconds times `rate.samples`, which makes them whole numbers.
+  miss = i128(next - @end) * @rate.samples - @end_fraction
+  allowed = match tolerance {
+    :half_period => i128(@rate.seconds) * (micros_per_second / 2)
+    :fixed(allowance) => i128(allowance.micros()) * @rate.samples
+  }
+
+  if miss > allowed { :late } else if miss < -allowed { :early } else { :on_time }
+}
