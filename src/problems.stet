@@ -12,3 +12,6 @@ pub table Damage     | message: Str {
   bad_length         | "blockette 1000's record length isn't from 64 bytes to 1 MiB"
   samples_dont_fit   | "the samples don't fit between the blockettes and the record's end"
 }
+
+// Something that the standards allow, and that this program doesn't read.
+pub type Unsupported = encoding(u8) | no_sample_rate

@@ -1,0 +1,59 @@
+// Writes made-up records for the tests. It follows the SEED manual, and calls none of the program.
+
+// By default, a record has four samples at 1 Hz, and starts at 2024-03-01T12:00:00Z.
+pub data Plan {
+  channel: Text = "BHZ",
+  year: u16 = 2024,
+  day: u16 = 61,
+  second: u16 = 0,  // after noon
+  ticks: u16 = 0,
+  factor: i16 = 1,
+  multiplier: i16 = 1,
+  correction: i32 = 0,
+  is_applied: Bool = false,
+  extra_micros: i8? = none,  // This adds blockette 1001.
+  encoding: u8 = 3,
+  samples: List<i32> = [1, -2, 300, -400],
+  is_header_little: Bool = false,
+  are_samples_little: Bool = false,
+  size_exponent: u8 = 8,
+}
+
+fn number(value: Int, width: Int, is_little: Bool) -> List<u8> {
+  lowest_first = List.filled_by(width, index => u8.wrap(value >> (8 * index)))
+  if is_little { lowest_first } else { lowest_first.reversed() }
+}
+
+pub fn Plan.little(self) -> Plan {
+  Plan { ..self, is_header_little: true, are_samples_little: true }
+}
+
+pub fn Plan.bytes(self) -> List<u8> {
+  little = @is_header_little
+  has_1001 = @extra_micros is not none
+
+  var out = concat(["000001D DEMO 00{@channel}XX"])
+  out += number(@year, 2, little) + number(@day, 2, little)
+  out.extend([u8(12 + @second / 3600), u8(@second / 60 % 60), u8(@second % 60), 0])
+  for field in [Int(@ticks), @samples.size, @factor, @multiplier] {
+    out += number(field, 2, little)
+  }
+
+  out.extend([if @is_applied { 2 } else { 0 }, 0, 0, if has_1001 { 2 } else { 1 }])
+  out += number(@correction, 4, little) + number(64, 2, little) + number(48, 2, little)
+
+  out += number(1000, 2, little) + number(if has_1001 { 56 } else { 0 }, 2, little)
+  out.extend([@encoding, if @are_samples_little { 0 } else { 1 }, @size_exponent, 0])
+  if @extra_micros is some(micros) {
+    out += number(1001, 2, little) + number(0, 2, little)
+    out.extend([100, u8.wrap(micros), 0, 0])
+  }
+
+  out.grow_to(64, 0)
+  width = if @encoding == 1 { 2 } else { 4 }
+  for sample in @samples { out += number(sample, width, @are_samples_little) }
+  out.grow_to(1 << Int(@size_exponent), 0)
+  out
+}
+
+pub fn file_of(plans: [Plan]) -> List<u8> { plans.flat_map(plan => plan.bytes()) }

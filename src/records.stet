@@ -1,0 +1,86 @@
+// A whole data record: its header, its blockettes and its samples.
+import ./blockettes { FineTiming, Layout }
+import ./byte_order { ByteOrder }
+import ./header { Header, header_size }
+import ./problems { Damage, Unsupported }
+import ./spans { SampleCount, Span }
+import ./times { Correction, Micros }
+
+pub table Encoding | width: Int {
+  int16            | 2
+  int32            | 4
+}
+
+table encoding_of(code: u8) -> Encoding? {
+  1    => :int16
+  3    => :int32
+  else => none
+}
+
+// The samples stay as the file has them until one is asked for.
+pub data Samples { span: Span, encoding: Encoding, order: ByteOrder, bytes: [u8] }
+  where bytes.size == span.count * encoding.width
+
+pub fn Samples.value(self, index: Int) -> i32 {
+  require 0 <= index < @span.count
+
+  match @encoding {
+    :int16 => @order.i16_at(@bytes, 2 * index)
+    :int32 => @order.i32_at(@bytes, 4 * index)
+  }
+}
+
+// An empty record only carries blockettes.
+pub type Content = samples(Samples) | empty | unsupported(Unsupported)
+
+pub data Record {
+  channel: Text,
+  quality: u8,
+  header_order: ByteOrder,
+  layout: Layout,
+  start: Micros,  // This includes the corrections, which are only kept below to be shown.
+  correction: Correction,
+  fine_timing: FineTiming?,
+  content: Content,
+}
+
+// Reads the record that the bytes begin with.
+pub fn read_record(bytes: [u8]) -> Record fails Damage {
+  if not header.has_signature(bytes) { fail :not_a_record }
+  if bytes.size < header_size { fail :cut_short }
+
+  order = header.header_order(bytes)
+  fixed = header.read_header(bytes, order)
+  stamped = fixed.stamp.micros() else fail :bad_time
+  chain = blockettes.read_blockettes(bytes, order, fixed.first_blockette)
+  if chain.layout.record_size > bytes.size { fail :cut_short }
+
+  extra_micros = chain.fine_timing?.extra_micros else 0
+  start = times.corrected_start(stamped, fixed.correction, extra_micros) else fail :bad_time
+  Record {
+    channel: header.channel_name(bytes),
+    quality: bytes[6],
+    header_order: order,
+    layout: chain.layout,
+    start,
+    correction: fixed.correction,
+    fine_timing: chain.fine_timing,
+    content: read_content(bytes[..chain.layout.record_size], fixed, chain, start),
+  }
+}
+
+fn read_content(record: [u8], fixed: Header, chain: blockettes.Blockettes, start: Micros) -> Content
+    fails Damage {
+  count = SampleCount.of(fixed.sample_count) else return :empty
+  code = chain.layout.encoding
+  encoding = encoding_of(code) else return :unsupported(:encoding(code))
+
+  first = Int(fixed.data_offset)
+  if first < chain.end { fail :samples_dont_fit }
+  bytes = record.slice(first, first + count * encoding.width) else fail :samples_dont_fit
+
+  rate = spans.rate_of(fixed.rate_factor, fixed.rate_multiplier)
+    else return :unsupported(:no_sample_rate)
+  span = spans.span_of(start, count, rate) else fail :ends_too_late
+  :samples(Samples { span, encoding, order: chain.layout.sample_order, bytes })
+}
