@@ -3,6 +3,7 @@
 pub table Damage     | message: Str {
   not_a_record       | "not a miniSEED record"
   cut_short          | "the record is cut short"
+  runs_into_next     | "another record starts inside this one"
   bad_time           | "the start time is impossible"
   ends_too_late      | "the samples run past the year 9999"
   bad_chain          | "the chain of blockettes is broken"
@@ -15,3 +16,5 @@ pub table Damage     | message: Str {
 
 // Something that the standards allow, and that this program doesn't read.
 pub type Unsupported = encoding(u8) | no_sample_rate
+
+pub type Problem = damaged(Damage) | unsupported(Unsupported)

@@ -18,7 +18,7 @@ table encoding_of(code: u8) -> Encoding? {
 }
 
 // The samples stay as the file has them until one is asked for.
-pub data Samples { span: Span, encoding: Encoding, order: ByteOrder, bytes: [u8] }
+pub data Samples { span: Span, encoding: Encoding, order: ByteOrder, offset: u16, bytes: [u8] }
   where bytes.size == span.count * encoding.width
 
 pub fn Samples.value(self, index: Int) -> i32 {
@@ -82,5 +82,11 @@ fn read_content(record: [u8], fixed: Header, chain: blockettes.Blockettes, start
   rate = spans.rate_of(fixed.rate_factor, fixed.rate_multiplier)
     else return :unsupported(:no_sample_rate)
   span = spans.span_of(start, count, rate) else fail :ends_too_late
-  :samples(Samples { span, encoding, order: chain.layout.sample_order, bytes })
+  :samples(Samples {
+    span,
+    encoding,
+    order: chain.layout.sample_order,
+    offset: fixed.data_offset,
+    bytes,
+  })
 }

@@ -1,0 +1,66 @@
+// Divides a file into records and the parts that can't be used, and finds its footing after damage.
+import ./blockettes { max_record_size }
+import ./problems { Problem }
+import ./records { Record }
+
+// `next_piece` has to see this many bytes, or all that are left: a record, and the one after it.
+pub const lookahead = 2 * max_record_size
+
+pub type Finding = record(Record) | problem(Problem)
+
+pub data Piece { size: Size, finding: Finding }
+
+// Says what the window begins with, and how many bytes that takes up.
+pub fn next_piece(window: [u8]) -> Piece {
+  require not window.is_empty()
+
+  record = records.read_record(window) catch damage {
+    // A damaged record's length can't be trusted, so the next record may start at any byte.
+    limit = min(window.size, max_record_size)
+    return Piece {
+      size: find_record(window, 1, limit) else limit,
+      finding: :problem(:damaged(damage)),
+    }
+  }
+
+  if find_intruder(window, record) is some(at) {
+    return Piece { size: at, finding: :problem(:damaged(:runs_into_next)) }
+  }
+
+  size = record.layout.record_size
+  if record.content is :unsupported(what) {
+    return Piece { size, finding: :problem(:unsupported(what)) }
+  }
+
+  Piece { size, finding: :record(record) }
+}
+
+// Finds another record inside this one, as there is if this one lost its tail or its length is too
+// large. Samples could spell a header by chance, so they're only searched if what follows is amiss.
+fn find_intruder(window: [u8], record: Record) -> Size? {
+  size = record.layout.record_size
+  is_followed_well = size == window.size or starts_with_record(window[size..])
+  first = match record.content {
+    :samples(samples) if is_followed_well => samples.offset + samples.bytes.size
+    else => 1
+  }
+
+  find_record(window, first, size)
+}
+
+// Returns the first offset from `first` up to `limit` at which a sound record starts.
+fn find_record(window: [u8], first: Size, limit: Size) -> Size? {
+  require limit <= window.size
+
+  for at in first..limit {
+    if starts_with_record(window[at..]) { return at }
+  }
+
+  none
+}
+
+// A signature alone isn't enough, since quiet samples often look like one.
+fn starts_with_record(bytes: [u8]) -> Bool {
+  _ = records.read_record(bytes) catch _ { return false }
+  true
+}

@@ -1,0 +1,63 @@
+import tasks
+import ./made_up { Plan }
+
+// Returns each piece's size, and its problem if it has one.
+fn pieces(file: [u8]) -> List<(Int, Problem?)> {
+  var found = List<(Int, Problem?)>(), at = 0
+  while at < file.size {
+    piece = next_piece(file[at..])
+    found.push((piece.size, if piece.finding is :problem(problem) { problem } else { none }))
+    at += piece.size
+  }
+
+  found
+}
+
+fn good() -> List<u8> { Plan {}.bytes() }
+
+test "records may differ in length and byte order" {
+  file = made_up.file_of([Plan { size_exponent: 12 }, Plan { size_exponent: 7 }.little(), Plan {}])
+  expect pieces(file) == [(4096, none), (128, none), (256, none)]
+}
+
+test "an unsupported record is passed over whole" {
+  expect pieces(Plan { encoding: 11 }.bytes() + good())
+    == [(256, :unsupported(:encoding(11))), (256, none)]
+}
+
+test "reading goes on after damage of any length" {
+  expect pieces(good() + "junk!".bytes + good())
+    == [(256, none), (5, :damaged(:not_a_record)), (256, none)]
+  expect pieces(Plan { day: 0 }.bytes() + good()) == [(256, :damaged(:bad_time)), (256, none)]
+  expect pieces(good() + good()[..100]) == [(256, none), (100, :damaged(:cut_short))]
+}
+
+test "a record that lost its tail doesn't take the next one for its samples" {
+  full = Plan { samples: List.filled(48, i32(1)) }.bytes()
+  for size in 1..256 {
+    found = pieces(full[..size] + good() + good())
+    expect found is [(lost, some(:damaged(_))), (256, none), (256, none)] and lost == size
+  }
+}
+
+test "a length that's too large doesn't swallow the records after it" {
+  var file = good() + good() + good()
+  file[54] = 9
+  expect pieces(file) == [(256, :damaged(:runs_into_next)), (256, none), (256, none)]
+}
+
+test "samples that spell a record are still samples" {
+  var file = Plan { size_exponent: 9, samples: List.filled(112, i32(0)) }.bytes() + good()
+  file[128..384].copy_from(good())
+  expect pieces(file) == [(512, none), (256, none)]
+}
+
+test "a changed byte never costs the records around it" (position: u8, byte: u8, is_little: Bool) {
+  plan = Plan { extra_micros: 3 }
+  var middle = if is_little { plan.little().bytes() } else { plan.bytes() }
+  middle[position % 80] = byte
+  file = good() + middle + good()
+  found = tasks.isolated(limits: tasks.Limits { cpu: :total(1s) }, () => pieces(file))
+  expect found is [(256, none), .., (256, none)]
+  expect found.sum(piece => piece.0) == 768
+}
