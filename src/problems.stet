@@ -18,3 +18,32 @@ pub table Damage     | message: Str {
 pub type Unsupported = encoding(u8) | no_sample_rate
 
 pub type Problem = damaged(Damage) | unsupported(Unsupported)
+
+Problem is Shown {
+  fn text(self) -> Text {
+    match self {
+      :damaged(damage) => "damaged: {damage.message}"
+      :unsupported(:encoding(code)) => "unsupported: sample encoding {code} ({encoding_name(code)})"
+      :unsupported(:no_sample_rate) => "unsupported: samples with no sample rate"
+    }
+  }
+}
+
+table encoding_name(code: u8) -> Str {
+  0    => "ASCII text"
+  2    => "24-bit integers"
+  4    => "32-bit floats"
+  5    => "64-bit floats"
+  10   => "Steim-1"
+  11   => "Steim-2"
+  else => "rare or unknown"
+}
+
+// The bytes of a file from `start` up to `end`, which weren't used.
+pub data Skipped { start: Size, end: Size, problem: Problem }
+
+// Whether `next` can share this one's report. Damage has no boundaries that can be trusted, so a
+// run of it is reported by its first reason.
+pub fn Skipped.absorbs(self, next: Problem) -> Bool {
+  next == @problem or (next is :damaged(_) and @problem is :damaged(_))
+}

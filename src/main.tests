@@ -1,0 +1,58 @@
+// These tests run the real main on a simulated machine.
+import server/scenarios { CommandResult, run_command, write_file }
+import ./made_up { Plan, file_of }
+
+fn with_tool(scene: fn()) { scenarios.run(main, autostart: false, scene) }
+
+// Returns the lines of a table, with one space between cells.
+fn rows(text: Str) -> List<Text> { text.lines().map(line => line.words().list().join(" ")) }
+
+test "list shows each record with its corrected start" with scenarios {
+  with_tool(() => {
+    write_file("a", file_of([
+      Plan { correction: 250, extra_micros: -7 },
+      Plan { correction: 250, is_applied: true, encoding: 1, factor: -10 }.little(),
+    ]))
+    write_file("b", Plan { samples: [], are_samples_little: true, size_exponent: 9 }.bytes())
+    listed = run_command("list a b")
+    expect listed.exit_code == 0 and listed.stderr == ""
+    expect rows(listed.stdout) == [
+      "CHANNEL Q START SAMPLES RATE ENCODING ORDER BYTES CORRECTION MICROS CLOCK PLACE",
+      "XX.DEMO.00.BHZ D 2024-03-01T12:00:00.024993Z 4 1Hz int32 big 256 added:0.025000s -7 100% a@0",
+      "XX.DEMO.00.BHZ D 2024-03-01T12:00:00.000000Z 4 1/10Hz int16 little 256 included:0.025000s - - a@256",
+      "XX.DEMO.00.BHZ D 2024-03-01T12:00:00.000000Z 0 - - big/little 512 - - - b@0",
+    ]
+  })
+}
+
+test "each run of a problem is reported once, and the rest is read" with scenarios {
+  with_tool(() => {
+    steim = Plan { encoding: 11 }
+    write_file("a", file_of([steim, steim, Plan { factor: 0 }, Plan { day: 0 }, Plan {}]) + [1, 2])
+    listed = run_command("list a")
+    expect listed.exit_code == 3
+    expect listed.stdout.lines() is [_, row] and row.ends_with("a@1024")
+    expect listed.stderr.lines() == [
+      "mseed: a: bytes 0 to 511: unsupported: sample encoding 11 (Steim-2)",
+      "mseed: a: bytes 512 to 767: unsupported: samples with no sample rate",
+      "mseed: a: bytes 768 to 1023: damaged: the start time is impossible",
+      "mseed: a: bytes 1280 to 1281: damaged: not a miniSEED record",
+    ]
+  })
+}
+
+test "a missing file doesn't stop the others" with scenarios {
+  with_tool(() => {
+    write_file("a", Plan {}.bytes())
+    listed = run_command("list missing a")
+    expect listed.exit_code == 2 and listed.stdout.contains("a@0")
+    expect listed.stderr == "mseed: missing: no such file or folder\n"
+  })
+}
+
+test "a command and a file are needed" with scenarios {
+  with_tool(() => {
+    expect run_command(each("", "list", "show a")).exit_code == 2
+    expect run_command("--help").stdout.contains("usage")
+  })
+}
