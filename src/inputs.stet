@@ -2,7 +2,7 @@
 import cli
 import io
 import printf
-import ./problems { Skipped }
+import ./problems { Problem, Skipped }
 import ./records { Record }
 import ./scan
 
@@ -30,6 +30,20 @@ pub fn each_record(files: [cli.FileOrDash], visit: fn(Record, Place)) -> Reading
 }
 
 fn read_file(take input: io.Reader, name: Str, visit: fn(Record, Place)) -> Reading {
+  if input.fill(scan.lookahead) == 0 {
+    complain(name, "the file is empty")
+    return :partial
+  }
+
+  if scan.other_format(input.buffered()) is some(format) {
+    complain(name, "{Problem.unsupported(format)}")
+    return :partial
+  }
+
+  read_records(edit input, name, visit)
+}
+
+fn read_records(edit input: io.Reader, name: Str, visit: fn(Record, Place)) -> Reading {
   var reading = Reading.whole
 
   // A run of the same problem gets one report, so this waits until the run ends.

@@ -41,6 +41,23 @@ test "each run of a problem is reported once, and the rest is read" with scenari
   })
 }
 
+test "a file that isn't miniSEED 2 is named for what it is" with scenarios {
+  var volume = copy "000001V 0100018 2.408~~~~~".bytes
+  volume.grow_to(256, ' ')
+  (contents, message) = each(
+    (volume + Plan {}.bytes(), "unsupported: a full SEED volume"),
+    (concat(["MS", [u8(3), 0, 0]]), "unsupported: miniSEED 3"),
+    (concat(["hello"]), "bytes 0 to 4: damaged: not a miniSEED record"),
+    (List<u8>(), "the file is empty"),
+  )
+  with_tool(() => {
+    write_file("a", contents)
+    listed = run_command("list a")
+    expect listed.exit_code == 3 and listed.stdout.lines().size == 1
+    expect listed.stderr == "mseed: a: {message}\n"
+  })
+}
+
 test "a missing file doesn't stop the others" with scenarios {
   with_tool(() => {
     write_file("a", Plan {}.bytes())

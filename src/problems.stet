@@ -15,7 +15,7 @@ pub table Damage     | message: Str {
 }
 
 // Something that the standards allow, and that this program doesn't read.
-pub type Unsupported = encoding(u8) | no_sample_rate
+pub type Unsupported = encoding(u8) | no_sample_rate | full_seed | miniseed_3
 
 pub type Problem = damaged(Damage) | unsupported(Unsupported)
 
@@ -25,6 +25,8 @@ Problem is Shown {
       :damaged(damage) => "damaged: {damage.message}"
       :unsupported(:encoding(code)) => "unsupported: sample encoding {code} ({encoding_name(code)})"
       :unsupported(:no_sample_rate) => "unsupported: samples with no sample rate"
+      :unsupported(:full_seed) => "unsupported: a full SEED volume"
+      :unsupported(:miniseed_3) => "unsupported: miniSEED 3"
     }
   }
 }

@@ -1,6 +1,6 @@
 // Divides a file into records and the parts that can't be used, and finds its footing after damage.
 import ./blockettes { max_record_size }
-import ./problems { Problem }
+import ./problems { Problem, Unsupported }
 import ./records { Record }
 
 // `next_piece` has to see this many bytes, or all that are left: a record, and the one after it.
@@ -9,6 +9,21 @@ pub const lookahead = 2 * max_record_size
 pub type Finding = record(Record) | problem(Problem)
 
 pub data Piece { size: Size, finding: Finding }
+
+// Recognizes a file in a related format by how it begins.
+pub fn other_format(file: [u8]) -> Unsupported? {
+  if file.starts_with(['M', 'S', 3]) { return :miniseed_3 }
+
+  // A volume begins with a control header: a sequence number, V, and a blockette's type in digits.
+  head = try file.slice(0, 11)
+  if head[6..8] == "V ".bytes
+      and head[..6].all(c => c.is_digit())
+      and head[8..].all(c => c.is_digit()) {
+    :full_seed
+  } else {
+    none
+  }
+}
 
 // Says what the window begins with, and how many bytes that takes up.
 pub fn next_piece(window: [u8]) -> Piece {
