@@ -1,6 +1,6 @@
-// The text of `mseed list`: a heading, and then a row for each record.
+// The text of `mseed list`, which has a row for each record, and of `mseed dump`.
 import ./inputs { Place }
-import ./records { Record }
+import ./records { Record, Samples }
 import ./times { Correction }
 
 table Column | width: Int {
@@ -54,4 +54,15 @@ fn correction_text(correction: Correction) -> Text {
   if correction.ticks == 0 { return "-" }
   source = if correction.is_applied { "included" } else { "added" }
   "{source}:{times.seconds_text(correction.micros())}"
+}
+
+// Returns a line for each sample, with no newline after the last.
+pub fn sample_lines(channel: Str, samples: Samples) -> Text {
+  var lines = ""
+  for index in 0..samples.span.count {
+    if index > 0 { lines.push('\n') }
+    lines.add("{channel} {times.time_text(samples.span.sample_time(index))} {samples.value(index)}")
+  }
+
+  lines
 }

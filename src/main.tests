@@ -25,6 +25,22 @@ test "list shows each record with its corrected start" with scenarios {
   })
 }
 
+test "dump prints the same for either byte order" with scenarios {
+  plan = Plan { factor: 3, correction: -10_000, encoding: each(1, 3) }
+  with_tool(() => {
+    write_file("a", file_of([each(plan, plan.little()), Plan { samples: [] }]))
+    expect run_command("dump a") == CommandResult {
+      stdout: """
+        XX.DEMO.00.BHZ 2024-03-01T11:59:59.000000Z 1
+        XX.DEMO.00.BHZ 2024-03-01T11:59:59.333333Z -2
+        XX.DEMO.00.BHZ 2024-03-01T11:59:59.666666Z 300
+        XX.DEMO.00.BHZ 2024-03-01T12:00:00.000000Z -400
+
+        """,
+    }
+  })
+}
+
 test "each run of a problem is reported once, and the rest is read" with scenarios {
   with_tool(() => {
     steim = Plan { encoding: 11 }
