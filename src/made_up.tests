@@ -1,4 +1,5 @@
-// Writes made-up records for the tests. It follows the SEED manual, and calls none of the program.
+// Makes up records for the tests. The bytes follow the SEED manual, and use none of the program.
+import ./spans
 
 // By default, a record has four samples at 1 Hz, and starts at 2024-03-01T12:00:00Z.
 pub data Plan {
@@ -57,3 +58,9 @@ pub fn Plan.bytes(self) -> List<u8> {
 }
 
 pub fn file_of(plans: [Plan]) -> List<u8> { plans.flat_map(plan => plan.bytes()) }
+
+// Returns the span of so many samples from a start in milliseconds.
+pub fn span(start_ms: Int, count: Int, hertz: Int = 1) -> spans.Span {
+  spans.span_of(start_ms * 1000, count, spans.Rate { samples: hertz, seconds: 1 })
+    else panic("the span ends in range")
+}

@@ -21,6 +21,8 @@ pub fn rate_of(factor: i16, multiplier: i16) -> Rate? {
   Rate { samples: samples / common, seconds: seconds / common }
 }
 
+Rate is Ordered
+
 Rate is Shown {
   fn text(self) -> Text {
     if @seconds == 1 { "{@samples}Hz" } else { "{@samples}/{@seconds}Hz" }
@@ -38,6 +40,9 @@ pub type Span {
   pub readonly end: Micros,
   pub readonly end_fraction: Int,
 } where start <= end and 0 <= end_fraction < rate.samples
+
+// Spans sort by their start first.
+pub Span is Ordered
 
 // Returns none if the span would end after the year 9999.
 pub fn span_of(start: Micros, count: SampleCount, rate: Rate) -> Span? {

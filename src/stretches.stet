@@ -1,0 +1,65 @@
+// Joins one channel's records into continuous stretches.
+import ./spans { Span, Tolerance }
+import ./times { Micros }
+
+// Records of one rate, each of which starts on time for the ones before it. `last` is the one that
+// ends last, and so says when the next is expected.
+pub data Stretch { start: Micros, last: Span, records: Size, samples: Size }
+
+// Returns the stretches in order of their starts. Several can be open at once, so an hour that was
+// sent twice makes one more stretch, and doesn't break up the one that it repeats.
+pub fn join(take spans: List<Span>, tolerance: Tolerance) -> List<Stretch> {
+  // Only identical spans tie, so no trace of the files' order is left.
+  spans.sort()
+  join_sorted(spans, tolerance)
+}
+
+fn join_sorted(spans: [Span], tolerance: Tolerance) -> List<Stretch> {
+  var stretches = List<Stretch>()
+
+  // The positions of the stretches that may still grow, with the one that's due first on top.
+  var open = Heap<Size>()
+  for span in spans {
+    var position = stretches.size
+    if pop_due(edit open, stretches, span.start, tolerance) is some(due)
+        and stretches[due].last.rate == span.rate {
+      position = due
+      stretches[due].add(span)
+    } else {
+      stretches.push(Stretch { start: span.start, last: span, records: 1, samples: span.count })
+    }
+
+    open.push(position, (a, b) => is_due_first(stretches, a, b))
+  }
+
+  stretches
+}
+
+fn Stretch.add(edit self, span: Span) {
+  if @last.ends_before(span) { @last = span }
+  @records += 1
+  @samples += span.count
+}
+
+// Takes out the open stretch that expects a record at `start`, if there is one. Those that it's too
+// late for are closed, since every record still to come starts later yet.
+fn pop_due(
+  edit open: Heap<Size>,
+  stretches: [Stretch],
+  start: Micros,
+  tolerance: Tolerance,
+) -> Size? {
+  loop {
+    first: Size = try open.peek()
+    arrival = stretches[first].last.judge(start, tolerance)
+    if arrival is :early { return none }
+    open.pop((a, b) => is_due_first(stretches, a, b))
+    if arrival is :on_time { return first }
+  }
+}
+
+// Of two stretches that end together, the older one goes on.
+fn is_due_first(stretches: [Stretch], a: Size, b: Size) -> Bool {
+  (end_a, end_b) = (stretches[a].last, stretches[b].last)
+  end_a.ends_before(end_b) or (not end_b.ends_before(end_a) and a < b)
+}

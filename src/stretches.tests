@@ -1,0 +1,33 @@
+import ./made_up { span }
+
+// Returns each stretch's start and end in milliseconds, and its number of records.
+fn joined(take spans: List<Span>, tolerance: Tolerance = :half_period) -> List<(Int, Int, Int)> {
+  join(spans, tolerance).map(each => (each.start / 1000, each.last.end / 1000, Int(each.records)))
+}
+
+test "records join when they're on time, in whatever order they come" {
+  expect joined([]) == []
+  expect joined([span(20_000, 10), span(0, 10), span(10_000, 10)]) == [(0, 30_000, 3)]
+  expect joined([span(0, 10), span(10_501, 10)]) == [(0, 10_000, 1), (10_501, 20_501, 1)]
+}
+
+test "each record is judged by the one before, so small misses don't add up" {
+  expect joined([span(0, 10), span(10_400, 10), span(20_800, 10)]) == [(0, 30_800, 3)]
+}
+
+test "a change of rate starts a new stretch" {
+  expect joined([span(0, 10), span(10_000, 20, hertz: 2)]) == [(0, 10_000, 1), (10_000, 20_000, 1)]
+}
+
+test "repeated records make a stretch of their own" {
+  whole = [span(0, 10), span(10_000, 10), span(20_000, 10), span(30_000, 10)]
+  expect joined(whole[..] + whole[1..3]) == [(0, 40_000, 4), (10_000, 30_000, 2)]
+}
+
+test "a short record within the tolerance doesn't pull the expected time back" {
+  expect joined([span(0, 10), span(6000, 1), span(14_000, 10)], :fixed(5s)) == [(0, 24_000, 3)]
+}
+
+test "many copies of one record don't take quadratic time" {
+  expect join(List.filled(50_000, span(0, 10)), :half_period).size == 50_000
+}
