@@ -2,33 +2,60 @@
 import cli
 import ./inputs { Reading }
 import ./listing
+import ./spans { Allowance, Tolerance }
+import ./survey { Survey }
 
 // Inspects miniSEED 2.4 files with uncompressed 16-bit or 32-bit integer samples.
 type Command =
-  | list(files: Files)  // list the records
-  | dump(files: Files)  // print each sample's channel, time and value
+  | list(files: Files)              // list the records
+  | dump(files: Files)              // print each sample's channel, time and value
+  | gaps(files: Files, GapOptions)  // show each channel's stretches, gaps and overlaps
+
+data GapOptions {
+  tolerance: Allowance?,  // how far a start may miss, as in 5ms (default: half a sample period)
+}
 
 Command is cli.Cli
+GapOptions is cli.Cli { tolerance as "-t --tolerance TIME" }
 
 type Files = List<cli.FileOrDash> where it.size > 0
 
-table exit_code(reading: Reading) -> u8 {
-  :whole   => 0
-  :failed  => 2
-  :partial => 3
+// A problem with the input comes first, since the gaps may only be its result.
+table exit_code(reading: Reading, is_continuous: Bool) -> u8 {
+  :failed  | _     => 2
+  :partial | _     => 3
+  :whole   | false => 1
+  :whole   | true  => 0
 }
 
 fn list(files: Files) -> u8 {
   Console.print(listing.heading())
-  exit_code(inputs.each_record(files, (record, place) => Console.print(listing.row(record, place))))
+  reading = inputs.each_record(files, (record, place) => Console.print(listing.row(record, place)))
+  exit_code(reading, is_continuous: true)
 }
 
 fn dump(files: Files) -> u8 {
-  exit_code(inputs.each_record(files, (record, _) => {
+  reading = inputs.each_record(files, (record, _) => {
     if record.content is :samples(samples) {
       Console.print(listing.sample_lines(record.channel, samples))
     }
-  }))
+  })
+
+  exit_code(reading, is_continuous: true)
+}
+
+fn gaps(files: Files, options: GapOptions) -> u8 {
+  tolerance: Tolerance = if options.tolerance is some(given) { :fixed(given) } else { :half_period }
+  var survey = Survey()
+  reading = inputs.each_record(files, (record, _) => survey.add(record))
+
+  totals = survey.report(tolerance, line => Console.print(line))
+  Console.print("{totals}")
+  if reading is not :whole {
+    Console.print("Some input couldn't be used, and is left out above.")
+  }
+
+  exit_code(reading, totals.is_continuous())
 }
 
 fn main() -> u8 {
@@ -36,5 +63,6 @@ fn main() -> u8 {
   match command {
     :list(files) => list(files)
     :dump(files) => dump(files)
+    :gaps(files, options) => gaps(files, options)
   }
 }

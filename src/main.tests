@@ -41,6 +41,57 @@ test "dump prints the same for either byte order" with scenarios {
   })
 }
 
+test "gaps reports each channel, whatever the order of the files" with scenarios {
+  with_tool(() => {
+    write_file("a", file_of([Plan { second: 10 }, Plan {}, Plan { channel: "BHE" }]))
+    write_file("b", file_of([Plan { second: 13 }.little(), Plan { second: 4, encoding: 1 }]))
+    found = run_command(each("gaps a b", "gaps b a"))
+    expect found.exit_code == 1 and found.stderr == ""
+    expect rows(found.stdout.replace("2024-03-01T12:00:", "")) == [
+      "XX.DEMO.00.BHE stretch 00.000000Z 04.000000Z 4.000000s 1Hz, 4 samples, 1 record",
+      "XX.DEMO.00.BHZ stretch 00.000000Z 08.000000Z 8.000000s 1Hz, 8 samples, 2 records",
+      "XX.DEMO.00.BHZ gap 08.000000Z 10.000000Z 2.000000s",
+      "XX.DEMO.00.BHZ stretch 10.000000Z 14.000000Z 4.000000s 1Hz, 4 samples, 1 record",
+      "XX.DEMO.00.BHZ overlap 13.000000Z 14.000000Z 1.000000s",
+      "XX.DEMO.00.BHZ stretch 13.000000Z 17.000000Z 4.000000s 1Hz, 4 samples, 1 record",
+      "2 channels, 4 stretches, 1 gap, 1 overlap",
+    ]
+  })
+}
+
+test "gaps goes by the corrected starts" with scenarios {
+  // Each of these starts at second 4, when it's expected.
+  next = each(
+    Plan { second: 2, correction: 20_000 },
+    Plan { second: 4, correction: 20_000, is_applied: true },
+    Plan { second: 5, ticks: 1, correction: -10_000, extra_micros: -100 },
+  )
+  with_tool(() => {
+    write_file("a", file_of([Plan {}, next]))
+    found = run_command("gaps --tolerance 0s a")
+    expect found.exit_code == 0
+    expect found.stdout.lines() is [_, "1 channel, 1 stretch, 0 gaps, 0 overlaps"]
+  })
+}
+
+test "the user sets the tolerance" with scenarios {
+  (option, exit_code) =
+    each(("", 0), ("-t 300ms", 0), ("-t 299999us", 1), ("--tolerance=-1s", 2), ("-t x", 2))
+  with_tool(() => {
+    write_file("a", file_of([Plan {}, Plan { second: 4, ticks: 3000 }]))
+    expect run_command("gaps a {option}").exit_code == exit_code
+  })
+}
+
+test "data is never called complete if part of it couldn't be used" with scenarios {
+  with_tool(() => {
+    write_file("a", file_of([Plan {}, each(Plan { encoding: 10 }, Plan { day: 0 })]))
+    found = run_command("gaps a")
+    expect found.exit_code == 3
+    expect found.stdout.ends_with("Some input couldn't be used, and is left out above.\n")
+  })
+}
+
 test "each run of a problem is reported once, and the rest is read" with scenarios {
   with_tool(() => {
     steim = Plan { encoding: 11 }
