@@ -1,0 +1,55 @@
+#!/usr/bin/env python3
+"""Runs the built program on records from a second writer, on large input and through a pipe."""
+import os
+import pathlib
+import random
+import subprocess
+
+import made_up
+from made_up import record
+
+
+def run(*arguments, code=0, stdin=None):
+    done = subprocess.run([os.environ["PROGRAM"], *arguments], input=stdin, capture_output=True,
+                          timeout=120)
+    assert done.returncode == code, (arguments, done.returncode, done.stderr[:1000])
+    return done.stdout.decode().splitlines(), done.stderr.decode().splitlines()
+
+
+def write(name, contents):
+    pathlib.Path(name).write_bytes(contents)
+
+
+for name, contents in made_up.samples().items():
+    write(name, contents)
+
+dumped, _ = run("dump", "big.mseed")
+assert run("dump", "little.mseed")[0] == dumped
+assert len(dumped) == 300
+assert dumped[101] == "XX.DEMO.00.BHZ 2024-03-01T12:00:05.050000Z 309"
+assert dumped[215] == "XX.DEMO.00.BHZ 2024-03-01T12:00:10.750000Z -1000"
+report, _ = run("gaps", "later.mseed", "big.mseed", code=1)
+assert report[-1] == "1 channel, 3 stretches, 1 gap, 1 overlap"
+assert len(run("list", "damaged.mseed", code=3)[1]) == 2
+
+# A day of three channels at 100 Hz, shuffled, with one record missing and one repeated.
+rng = random.Random(1)
+day = [record(second, range(100), rng.choice("<>"), channel, rate=100)
+       for channel in ("HHE", "HHN", "HHZ") for second in range(86_400)]
+day[500] = day[100_000]
+rng.shuffle(day)
+write("day", b"".join(day))
+report, _ = run("gaps", "day", code=1)
+assert report[-1] == "3 channels, 5 stretches, 1 gap, 1 overlap"
+assert run("gaps", "-", code=1, stdin=b"".join(reversed(day)))[0] == report
+assert len(run("list", "day")[0]) == 1 + len(day)
+
+# The largest records, with the most samples, on each side of damage that's longer than the
+# program ever looks ahead.
+largest = record(0, range(65_535), exponent=20)
+junk = rng.randbytes(5_000_001)
+write("largest", largest + junk + largest)
+dumped, errors = run("dump", "largest", code=3)
+assert [int(line.split()[2]) for line in dumped] == 2 * list(range(65_535))
+assert errors == [f"mseed: largest: bytes {len(largest)} to {len(largest) + len(junk) - 1}: "
+                  "damaged: not a miniSEED record"]
