@@ -1,6 +1,6 @@
 // A whole data record: its header, its blockettes and its samples.
 import ./blockettes { FineTiming, Layout }
-import ./byte_order { ByteOrder }
+import ./byte_order { ByteOrder, is_reversed, signed }
 import ./header { Header, header_size }
 import ./problems { Damage, Unsupported }
 import ./spans { SampleCount, Span }
@@ -23,11 +23,20 @@ pub data Samples { span: Span, encoding: Encoding, order: ByteOrder, offset: u16
 
 pub fn Samples.value(self, index: Int) -> i32 {
   require 0 <= index < @span.count
+  claim result == signed(@order, @bytes, index * @encoding.width, @encoding.width)
 
   match @encoding {
     :int16 => @order.i16_at(@bytes, 2 * index)
     :int32 => @order.i32_at(@bytes, 4 * index)
   }
+}
+
+pub proof fn copies_have_one_value(big: Samples, little: Samples, index: Int) {
+  require big.order is :big, little.order is :little, big.encoding == little.encoding
+  require 0 <= index < big.span.count, index < little.span.count
+  require is_reversed(big.bytes, little.bytes, index * big.encoding.width, big.encoding.width)
+
+  claim big.value(index) == little.value(index)
 }
 
 // An empty record only carries blockettes.
@@ -46,6 +55,22 @@ pub data Record {
 
 // Reads the record that the bytes begin with.
 pub fn read_record(bytes: [u8]) -> Record fails Damage {
+  // The header's correction counts once if bit 1 of the activity flags is clear, and otherwise not
+  // at all. Blockette 1001's microseconds always count once.
+  claim if succeeds {
+    bytes.size >= header_size
+      and header.read_header(bytes, result.header_order).stamp.micros() is some(stamped)
+      and result.start
+        == stamped
+          + (if (bytes[36] & 2) == 0 { 100 * signed(result.header_order, bytes, 40, 4) } else { 0 })
+          + (if result.fine_timing is some(fine) { Int(fine.extra_micros) } else { 0 })
+  }
+
+  // The samples are timed from that start, and read in blockette 1000's byte order.
+  claim if succeeds and result.content is :samples(samples) {
+    samples.span.start == result.start and samples.order == result.layout.sample_order
+  }
+
   if not header.has_signature(bytes) { fail :not_a_record }
   if bytes.size < header_size { fail :cut_short }
 
