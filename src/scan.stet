@@ -28,6 +28,9 @@ pub fn other_format(file: [u8]) -> Unsupported? {
 // Says what the window begins with, and how many bytes that takes up.
 pub fn next_piece(window: [u8]) -> Piece {
   require not window.is_empty()
+  claim never panics
+  claim terminates
+  claim 1 <= result.size <= window.size
 
   record = records.read_record(window) catch damage {
     // A damaged record's length can't be trusted, so the next record may start at any byte.

@@ -40,12 +40,17 @@ pub type Span {
   pub readonly end: Micros,
   pub readonly end_fraction: Int,
 } where start <= end and 0 <= end_fraction < rate.samples
+  claim (@end - @start) * @rate.samples + @end_fraction == @count * @rate.seconds * 1_000_000
 
 // Spans sort by their start first.
 pub Span is Ordered
 
 // Returns none if the span would end after the year 9999.
 pub fn span_of(start: Micros, count: SampleCount, rate: Rate) -> Span? {
+  claim if result is some(span) {
+    span.start == start and span.count == count and span.rate == rate
+  }
+
   length = i128(count) * rate.seconds * micros_per_second
   end = try Micros.of(try Int.of(start + length / rate.samples))
   Span { start, count, rate, end, end_fraction: Int(length % rate.samples) }
@@ -70,8 +75,31 @@ pub type Allowance = Duration where it >= 0s, "can't be negative"
 
 pub type Arrival = early | on_time | late
 
+// `next - (start + count / rate)` in microseconds, multiplied by `rate.samples` to keep it whole.
+pub spec fn lateness(span: Span, next: Int) -> Int {
+  (next - span.start) * span.rate.samples - span.count * span.rate.seconds * 1_000_000
+}
+
+// Whether a miss in those units is more than the tolerance.
+pub spec fn exceeds(miss: Int, rate: Rate, tolerance: Tolerance) -> Bool {
+  match tolerance {
+    :half_period => 2 * miss > rate.seconds * 1_000_000
+    :fixed(allowance) => miss > allowance.micros() * rate.samples
+  }
+}
+
 // Judges a record that starts at `next`, when it was expected at this span's end.
 pub fn Span.judge(self, next: Micros, tolerance: Tolerance) -> Arrival {
+  claim (result is :late) == exceeds(lateness(self, next), @rate, tolerance)
+  claim (result is :early) == exceeds(-lateness(self, next), @rate, tolerance)
+
+  // A punctual record is never blamed, and by default not even one lost sample goes unnoticed.
+  claim if lateness(self, next) == 0 { result is :on_time }
+  claim if tolerance is :half_period
+      and (next - @start) * @rate.samples >= (@count + 1) * @rate.seconds * 1_000_000 {
+    result is :late
+  }
+
   // Both are in microseconds times `rate.samples`, which makes them whole numbers.
   miss = i128(next - @end) * @rate.samples - @end_fraction
   allowed = match tolerance {
