@@ -6,20 +6,66 @@ import ./times { Micros }
 // ends last, and so says when the next is expected.
 pub data Stretch { start: Micros, last: Span, records: Size, samples: Size }
 
+pub spec fn Stretch.covers(self, span: Span) -> Bool {
+  @start <= span.start and span.end <= @last.end
+}
+
+pub spec fn is_in_order(stretches: [Stretch]) -> Bool {
+  every j in 0..stretches.size {
+    every i in 0..j { stretches[i].start <= stretches[j].start }
+  }
+}
+
 // Returns the stretches in order of their starts. Several can be open at once, so an hour that was
 // sent twice makes one more stretch, and doesn't break up the one that it repeats.
-pub fn join(take spans: List<Span>, tolerance: Tolerance) -> List<Stretch> {
+pub fn join(spans: [Span], tolerance: Tolerance) -> List<Stretch> {
+  claim is_in_order(result)
+  claim every span in spans {
+    any stretch in result { stretch.covers(span) }
+  }
+
+  claim result.sum(stretch => stretch.records) == spans.size
+  claim result.sum(stretch => stretch.samples) == spans.sum(span => span.count)
+
   // Only identical spans tie, so no trace of the files' order is left.
-  spans.sort()
-  join_sorted(spans, tolerance)
+  join_sorted(spans.sorted(), tolerance)
+}
+
+pub proof fn order_is_ignored(a: [Span], b: [Span], tolerance: Tolerance) {
+  require is_permutation(a, b)
+  claim join(a, tolerance) == join(b, tolerance)
 }
 
 fn join_sorted(spans: [Span], tolerance: Tolerance) -> List<Stretch> {
+  proved require every j in 0..spans.size {
+    every i in 0..j { spans[i].start <= spans[j].start }
+  }
+
+  claim is_in_order(result)
+  claim every span in spans {
+    any stretch in result { stretch.covers(span) }
+  }
+
+  claim result.sum(stretch => stretch.records) == spans.size
+  claim result.sum(stretch => stretch.samples) == spans.sum(span => span.count)
+
   var stretches = List<Stretch>()
 
   // The positions of the stretches that may still grow, with the one that's due first on top.
   var open = Heap<Size>()
-  for span in spans {
+  for done, span in spans {
+    invariant is_in_order(stretches)
+    invariant every stretch in stretches {
+      every i in done..spans.size { stretch.start <= spans[i].start }
+    }
+
+    invariant every i in 0..done {
+      any stretch in stretches { stretch.covers(spans[i]) }
+    }
+
+    invariant stretches.sum(stretch => stretch.records) == done
+    invariant stretches.sum(stretch => stretch.samples) == spans[..done].sum(each => each.count)
+
     var position = stretches.size
     if pop_due(edit open, stretches, span.start, tolerance) is some(due)
         and stretches[due].last.rate == span.rate {

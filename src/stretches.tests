@@ -1,7 +1,7 @@
 import ./made_up { span }
 
 // Returns each stretch's start and end in milliseconds, and its number of records.
-fn joined(take spans: List<Span>, tolerance: Tolerance = :half_period) -> List<(Int, Int, Int)> {
+fn joined(spans: [Span], tolerance: Tolerance = :half_period) -> List<(Int, Int, Int)> {
   join(spans, tolerance).map(each => (each.start / 1000, each.last.end / 1000, Int(each.records)))
 }
 

@@ -2,10 +2,7 @@ import random
 import ./made_up { span }
 
 // Returns each gap and overlap, with its times in milliseconds.
-fn breaks(
-  take spans: List<Span>,
-  tolerance: Tolerance = :half_period,
-) -> List<(BreakKind, Int, Int)> {
+fn breaks(spans: [Span], tolerance: Tolerance = :half_period) -> List<(BreakKind, Int, Int)> {
   timeline(spans, tolerance)
     .filter_map(entry => entry.fault)
     .map(fault => (fault.kind, fault.start / 1000, fault.end / 1000))
