@@ -21,6 +21,19 @@ spec fn Entry.has_no_gap_in(self, start: Int, end: Int) -> Bool {
   }
 }
 
+// Whether the entry has just the fault that it should, if it was expected at the end of `before`.
+spec fn Entry.is_judged_by(self, before: Span, tolerance: Tolerance) -> Bool {
+  late_by = spans.lateness(before, @stretch.start)
+  (@fault?.kind == :gap) == spans.exceeds(late_by, before.rate, tolerance)
+    and (@fault?.kind == :overlap) == spans.exceeds(-late_by, before.rate, tolerance)
+}
+
+// Whether none of the first `count` stretches ends in a later microsecond than the one at `index`.
+spec fn is_furthest(in_order: [Stretch], index: Int, count: Int) -> Bool {
+  0 <= index < count <= in_order.size
+    and every i in 0..count { in_order[i].last.end <= in_order[index].last.end }
+}
+
 pub fn timeline(spans: [Span], tolerance: Tolerance) -> List<Entry> {
   claim every entry in result {
     every span in spans { entry.has_no_gap_in(span.start, span.end) }
@@ -33,21 +46,39 @@ pub fn timeline(spans: [Span], tolerance: Tolerance) -> List<Entry> {
 // just before it, which may lie inside a longer one.
 fn find_breaks(in_order: [Stretch], tolerance: Tolerance) -> List<Entry> {
   proved require stretches.is_in_order(in_order)
+  claim result.size == in_order.size
+  claim every i in 0..result.size { result[i].stretch == in_order[i] }
+  claim if result.size > 0 { result[0].fault is none }
+  claim every i in 1..result.size {
+    any j in 0..i {
+      is_furthest(in_order, j, i) and result[i].is_judged_by(in_order[j].last, tolerance)
+    }
+  }
+
   claim every entry in result {
     every stretch in in_order { entry.has_no_gap_in(stretch.start, stretch.last.end) }
   }
 
   first = in_order.first() else return []
-  var entries: List<Entry> = [Entry { stretch: first, fault: none }], furthest = first.last
+  var entries: List<Entry> = [Entry { stretch: first, fault: none }], furthest: Size = 0
   for done in 1..in_order.size {
-    invariant every i in 0..done { in_order[i].last.end <= furthest.end }
+    invariant is_furthest(in_order, furthest, done)
+    invariant entries.size == done and entries[0].fault is none
+    invariant every i in 0..done { entries[i].stretch == in_order[i] }
+    invariant every i in 1..done {
+      any j in 0..i {
+        is_furthest(in_order, j, i) and entries[i].is_judged_by(in_order[j].last, tolerance)
+      }
+    }
+
     invariant every entry in entries {
       every each in in_order { entry.has_no_gap_in(each.start, each.last.end) }
     }
 
     stretch = in_order[done]
-    entries.push(Entry { stretch, fault: break_between(furthest, stretch, tolerance) })
-    if furthest.ends_before(stretch.last) { furthest = stretch.last }
+    before = in_order[furthest].last
+    entries.push(Entry { stretch, fault: break_between(before, stretch, tolerance) })
+    if before.ends_before(stretch.last) { furthest = done }
   }
 
   entries
