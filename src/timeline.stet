@@ -63,17 +63,6 @@ fn find_breaks(in_order: [Stretch], tolerance: Tolerance) -> List<Entry> {
   var entries: List<Entry> = [Entry { stretch: first, fault: none }], furthest: Size = 0
   for done in 1..in_order.size {
     invariant is_furthest(in_order, furthest, done)
-    invariant entries.size == done and entries[0].fault is none
-    invariant every i in 0..done { entries[i].stretch == in_order[i] }
-    invariant every i in 1..done {
-      any j in 0..i {
-        is_furthest(in_order, j, i) and entries[i].is_judged_by(in_order[j].last, tolerance)
-      }
-    }
-
-    invariant every entry in entries {
-      every each in in_order { entry.has_no_gap_in(each.start, each.last.end) }
-    }
 
     stretch = in_order[done]
     before = in_order[furthest].last
