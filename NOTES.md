@@ -20,3 +20,26 @@
 5. Nothing is dropped silently. What can't be read is reported as damaged or unsupported, and my data
    is then never called complete.
 6. No file, however damaged, crashes or hangs the command, and no file is ever changed.
+
+## Other rules
+- A channel is its network, station, location and channel codes. The quality letter doesn't divide it.
+- In a channel's name, padding is dropped, and any byte but a letter, a digit, `-` or `_` shows as `%XX`.
+- Blockette 1001's microseconds are always added. The flag only speaks for the header's correction.
+- A header's byte order is the one in which its date exists, or if both do, the one that puts its
+  first blockette nearer. The samples' order is blockette 1000's, and `list` shows both if they differ.
+- A rate multiplier of 0 counts as 1. Samples with a rate factor of 0 are unsupported.
+- A record with no samples is listed, whatever its encoding, and plays no part in stretches.
+- A change of sample rate starts a new stretch, and isn't in itself a gap or an overlap. The default
+  tolerance is half the period of the record that sets the expected time.
+- Records that repeat a run of time make a stretch of their own, which is reported as one overlap.
+- Only gaps between a channel's records are reported, and not time before its first or after its last.
+- Times are shown rounded down to a microsecond, and the lengths of gaps and overlaps rounded up. A
+  tolerance is a whole number of microseconds.
+- A record is 64 bytes to 1 MiB long, and its times lie in the years 0 to 9999. Any other is damaged.
+- The chain of blockettes is followed by its offsets, and the header's count of them is ignored.
+- Blank or zero padding between records is reported as damage. Adjacent damage gets one report, with
+  its first reason, and so do adjacent records that are unsupported for the same reason.
+- A record is damaged if another starts inside it. Its samples are only searched for one if it's
+  followed by neither a record nor the file's end, so a well-formed file's samples are read as written.
+- The format has no checksum, so damage that leaves a well-formed file can't be noticed.
+- A full SEED volume or a miniSEED 3 file is recognized by its first bytes, and none of it is read.
