@@ -76,22 +76,32 @@ pub type Allowance = Duration where it >= 0s, "can't be negative"
 pub type Arrival = early | on_time | late
 
 // `next - (start + count / rate)` in microseconds, multiplied by `rate.samples` to keep it whole.
-pub spec fn lateness(span: Span, next: Int) -> Int {
+spec fn lateness(span: Span, next: Int) -> Int {
   (next - span.start) * span.rate.samples - span.count * span.rate.seconds * 1_000_000
 }
 
 // Whether a miss in those units is more than the tolerance.
-pub spec fn exceeds(miss: Int, rate: Rate, tolerance: Tolerance) -> Bool {
+spec fn exceeds(miss: Int, rate: Rate, tolerance: Tolerance) -> Bool {
   match tolerance {
     :half_period => 2 * miss > rate.seconds * 1_000_000
     :fixed(allowance) => miss > allowance.micros() * rate.samples
   }
 }
 
+// Whether `next` is more than the tolerance after the span's end.
+pub spec fn is_late(span: Span, next: Int, tolerance: Tolerance) -> Bool {
+  exceeds(lateness(span, next), span.rate, tolerance)
+}
+
+// Whether `next` is more than the tolerance before the span's end.
+pub spec fn is_early(span: Span, next: Int, tolerance: Tolerance) -> Bool {
+  exceeds(-lateness(span, next), span.rate, tolerance)
+}
+
 // Judges a record that starts at `next`, when it was expected at this span's end.
 pub fn Span.judge(self, next: Micros, tolerance: Tolerance) -> Arrival {
-  claim (result is :late) == exceeds(lateness(self, next), @rate, tolerance)
-  claim (result is :early) == exceeds(-lateness(self, next), @rate, tolerance)
+  claim (result is :late) == is_late(self, next, tolerance)
+  claim (result is :early) == is_early(self, next, tolerance)
 
   // A punctual record is never blamed, and by default not even one lost sample goes unnoticed.
   claim if lateness(self, next) == 0 { result is :on_time }

@@ -30,6 +30,13 @@ test "a change of rate doesn't hide a gap, and isn't one" {
   expect breaks([span(0, 10), span(10_000, 2, hertz: 2), span(11_000, 10)], :fixed(2s)) == []
 }
 
+test "a slow record's tolerance doesn't hide an overlap between fast ones" {
+  slow = spans.span_of(0, 1, spans.Rate { samples: 1, seconds: 10 }) else panic("it ends in range")
+  fast = span(6000, 100, hertz: 100)
+  expect breaks([slow, fast]) == []
+  expect breaks([slow, fast, fast]) == [(:overlap, 6000, 7000)]
+}
+
 test "a miss of under a microsecond has a length" {
   entries = timeline([span(0, 1, hertz: 3000), span(0, 1, hertz: 3000)], :fixed(0s))
   expect entries[1].fault == Break { kind: :overlap, start: 0, end: 333, micros: 334 }
@@ -87,4 +94,125 @@ test "the order of the records makes no difference" (
   var shuffled = copy spans, rng = random.new(seed)
   rng.shuffle(edit shuffled)
   expect timeline(shuffled, tolerance) == timeline(spans, tolerance)
+}
+
+// The second model has the default tolerance too, at rates whose periods aren't all whole numbers
+// of microseconds. The rates are so high that a start often lies just at a tolerance's edge. It
+// counts in units that make every half period whole, so it needs none of the program's fractions.
+const units_per_micro = 42
+
+// From the slowest to the fastest, with periods of 20, 7 1/7, 4, 3 1/3 and 1 microseconds.
+table Speed | hertz: Int {
+  slowest   | 50_000
+  sevenths  | 140_000
+  even      | 250_000
+  thirds    | 300_000
+  fastest   | 1_000_000
+}
+
+data Burst { start: Int, count: Int, speed: Speed }
+
+fn Burst.period(self) -> Int { units_per_micro * 1_000_000 / @speed.hertz }
+
+fn Burst.end(self) -> Int { @start * units_per_micro + @count * @period() }
+
+fn Burst.end_micros(self) -> Int { @end().floor_div(units_per_micro) }
+
+// Says how a record that starts at `next` follows this one. `fixed` is in microseconds.
+fn Burst.miss(self, next: Int, fixed: Int?) -> BreakKind? {
+  allowed = fixed.map(micros => micros * units_per_micro) else @period() / 2
+  late_by = next * units_per_micro - @end()
+  if late_by > allowed { :gap } else if -late_by > allowed { :overlap } else { none }
+}
+
+fn Burst.to_span(self) -> Span {
+  spans.span_of(@start, @count, spans.Rate { samples: @speed.hertz, seconds: 1 })
+    else panic("the span ends in range")
+}
+
+fn check_against_model(bursts: [Burst], fixed: Int?) {
+  tolerance: Tolerance = if fixed is some(micros) { :fixed(micros * 1us) } else { :half_period }
+  entries = timeline(bursts.map(burst => burst.to_span()), tolerance)
+  faults = entries.filter_map(entry => entry.fault)
+  gaps = faults.filter(fault => fault.kind is :gap)
+
+  in_order = bursts.sorted_by(burst => (burst.start, burst.count, burst.speed.hertz))
+  var has_overlap = false
+  for index, burst in in_order {
+    if in_order[..index].any(earlier => earlier.miss(burst.start, fixed) == :overlap) {
+      has_overlap = true
+    }
+  }
+
+  expect faults.any(fault => fault.kind is :overlap) == has_overlap
+
+  // Where overlapping records have different tolerances, a start can be late for the one that ends
+  // last and still continue another. Such a gap may be left out, and no other may.
+  var possible = List<Break>()
+  for index, burst in in_order {
+    earlier = in_order[..index]
+    furthest = earlier.min_by(other => -other.end()) else continue
+    (start, end) = (furthest.end_micros(), burst.start)
+    gap = Break { kind: :gap, start, end, micros: end - start }
+    judges = if has_overlap {
+      earlier.filter(other => other.end() == furthest.end())
+    } else {
+      [furthest]
+    }
+
+    if judges.any(other => other.miss(end, fixed) == :gap) {
+      possible.push(gap)
+      if not has_overlap or earlier.all(other => other.miss(end, fixed) == :gap) {
+        expect gaps.has(gap)
+      }
+    }
+  }
+
+  expect gaps == possible.filter(gap => gaps.has(gap))
+
+  if not has_overlap {
+    found = entries.map(entry => entry.stretch)
+    expect found.map(stretch => (Int(stretch.start), Int(stretch.last.end), Int(stretch.records)))
+      == model_stretches(in_order, fixed)
+  }
+}
+
+// Returns each stretch's start, end and number of records, if no records overlap.
+fn model_stretches(in_order: [Burst], fixed: Int?) -> List<(Int, Int, Int)> {
+  var found = List<(Int, Int, Int)>(), first = 0
+  for next in 1..=in_order.size {
+    last = in_order[first..next].max_by(burst => burst.end()) else panic("first is before next")
+    if in_order.get(next) is some(burst)
+        and burst.speed == last.speed
+        and last.miss(burst.start, fixed) is none {
+      continue
+    }
+
+    found.push((in_order[first].start, last.end_micros(), next - first))
+    first = next
+  }
+
+  found
+}
+
+test "it agrees with the model at any tolerance and mix of rates" (seed: u32) {
+  var rng = random.new(seed)
+  for _ in 0..100 {
+    fixed = if rng.below(2) == 0 { none } else { some(Int(rng.below(5))) }
+
+    // Each record starts near the end of an earlier one, and some start before 1970.
+    var bursts: List<Burst> = [Burst { start: -30, count: 1, speed: Speed.all[rng.below(5)] }]
+    for _ in 0..rng.below(8) {
+      near = bursts[if rng.below(4) == 0 { rng.below(bursts.size) } else { bursts.size - 1 }]
+      reach = (fixed else near.period() / 2 / units_per_micro) + 1
+      bursts.push(Burst {
+        start: near.end_micros() - reach + rng.below(2 * reach + 2),
+        count: 1 + rng.below(4),
+        speed: if rng.below(2) == 0 { near.speed } else { Speed.all[rng.below(5)] },
+      })
+    }
+
+    rng.shuffle(edit bursts)
+    check_against_model(bursts, fixed)
+  }
 }
