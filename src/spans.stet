@@ -90,12 +90,25 @@ spec fn exceeds(miss: Int, rate: Rate, tolerance: Tolerance) -> Bool {
 
 // Whether `next` is more than the tolerance after the span's end.
 pub spec fn is_late(span: Span, next: Int, tolerance: Tolerance) -> Bool {
+  opaque
+
+  claim if result { next > span.end }
+
   exceeds(lateness(span, next), span.rate, tolerance)
 }
 
 // Whether `next` is more than the tolerance before the span's end.
 pub spec fn is_early(span: Span, next: Int, tolerance: Tolerance) -> Bool {
+  opaque
+
+  claim if result { next <= span.end }
+
   exceeds(-lateness(span, next), span.rate, tolerance)
+}
+
+pub proof fn later_is_still_late(span: Span, next: Int, later: Int, tolerance: Tolerance) {
+  about is_late(span, next, tolerance), is_late(span, later, tolerance)
+  claim if next <= later and is_late(span, next, tolerance) { is_late(span, later, tolerance) }
 }
 
 // Judges a record that starts at `next`, when it was expected at this span's end.

@@ -1,5 +1,6 @@
 // Joins one channel's records into continuous stretches.
-import ./spans { Span, Tolerance }
+import ./continuity { has_start, is_late_for_all }
+import ./spans { Span, Tolerance, is_late }
 import ./times { Micros }
 
 // Records of one rate, each of which starts on time for the ones before it. `last` is the one that
@@ -16,6 +17,23 @@ pub spec fn is_in_order(stretches: [Stretch]) -> Bool {
   }
 }
 
+// Whether the stretch has some of these records at each end.
+pub spec fn Stretch.is_made_of(self, spans: [Span]) -> Bool {
+  has_start(spans, @start) and spans.has(@last) and @start <= @last.start
+}
+
+// Whether the stretch has a record that starts before `time`, and one that doesn't.
+pub spec fn Stretch.crosses(self, time: Int) -> Bool { @start < time <= @last.start }
+
+// Whether no stretch joins the records on both sides of a gap.
+pub spec fn bridges_no_gap(stretches: [Stretch], spans: [Span], tolerance: Tolerance) -> Bool {
+  every stretch in stretches {
+    every span in spans {
+      if stretch.crosses(span.start) { not is_late_for_all(spans, span.start, tolerance) }
+    }
+  }
+}
+
 // Returns the stretches in order of their starts. Several can be open at once, so an hour that was
 // sent twice makes one more stretch, and doesn't break up the one that it repeats.
 pub fn join(spans: [Span], tolerance: Tolerance) -> List<Stretch> {
@@ -24,6 +42,8 @@ pub fn join(spans: [Span], tolerance: Tolerance) -> List<Stretch> {
     any stretch in result { stretch.covers(span) }
   }
 
+  claim every stretch in result { stretch.is_made_of(spans) }
+  claim bridges_no_gap(result, spans, tolerance)
   claim result.sum(stretch => stretch.records) == spans.size
   claim result.sum(stretch => stretch.samples) == spans.sum(span => span.count)
 
@@ -46,6 +66,8 @@ fn join_sorted(spans: [Span], tolerance: Tolerance) -> List<Stretch> {
     any stretch in result { stretch.covers(span) }
   }
 
+  claim every stretch in result { stretch.is_made_of(spans) }
+  claim bridges_no_gap(result, spans, tolerance)
   claim result.sum(stretch => stretch.records) == spans.size
   claim result.sum(stretch => stretch.samples) == spans.sum(span => span.count)
 
@@ -63,6 +85,8 @@ fn join_sorted(spans: [Span], tolerance: Tolerance) -> List<Stretch> {
       any stretch in stretches { stretch.covers(spans[i]) }
     }
 
+    invariant every stretch in stretches { stretch.is_made_of(spans) }
+    invariant bridges_no_gap(stretches, spans, tolerance)
     invariant stretches.sum(stretch => stretch.records) == done
     invariant stretches.sum(stretch => stretch.samples) == spans[..done].sum(each => each.count)
 
@@ -95,6 +119,10 @@ fn pop_due(
   start: Micros,
   tolerance: Tolerance,
 ) -> Size? {
+  claim if result is some(due) {
+    due < stretches.size and not is_late(stretches[due].last, start, tolerance)
+  }
+
   loop {
     first: Size = try open.peek()
     arrival = stretches[first].last.judge(start, tolerance)

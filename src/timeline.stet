@@ -1,4 +1,7 @@
 // Finds the gaps and overlaps between one channel's stretches.
+import ./continuity {
+  ends_last_before, has_later_start, has_start, is_late_for_all, is_late_for_furthest,
+}
 import ./spans { Span, Tolerance, is_early, is_late }
 import ./stretches { Stretch }
 import ./times { Micros }
@@ -29,12 +32,110 @@ spec fn is_furthest(in_order: [Stretch], index: Int, count: Int) -> Bool {
     and every i in 0..count { in_order[i].last.end <= in_order[index].last.end }
 }
 
+// Whether the entry has a gap just if its start is late for `before`, and then from that one's end.
+spec fn Entry.is_judged_by(self, before: Span, tolerance: Tolerance) -> Bool {
+  @has(:gap) == is_late(before, @stretch.start, tolerance)
+    and if @fault is some(gap) and gap.kind is :gap {
+      gap.start == before.end and gap.end == @stretch.start and gap.micros == gap.end - gap.start
+    }
+}
+
+// Whether each entry after the first is judged by the furthest stretch before it.
+spec fn are_gaps_judged(entries: [Entry], in_order: [Stretch], tolerance: Tolerance) -> Bool {
+  entries.size == in_order.size
+    and (every i in 0..entries.size { entries[i].stretch == in_order[i] })
+    and every i in 1..entries.size {
+      any j in 0..i {
+        is_furthest(in_order, j, i) and entries[i].is_judged_by(in_order[j].last, tolerance)
+      }
+    }
+}
+
+pub spec fn has_gap_until(entries: [Entry], time: Int) -> Bool {
+  any entry in entries {
+    entry.fault is some(gap) and gap.kind is :gap and gap.end == time
+  }
+}
+
 pub fn timeline(spans: [Span], tolerance: Tolerance) -> List<Entry> {
+  // A start that's late for all the records before it is reported as a gap.
+  claim every span in spans {
+    if has_later_start(spans, span.start) and is_late_for_all(spans, span.start, tolerance) {
+      has_gap_until(result, span.start)
+    }
+  }
+
+  // A gap runs from one record's end to a start that's late for it, and has no data in it.
+  claim every entry in result {
+    if entry.fault is some(gap) and gap.kind is :gap {
+      has_start(spans, gap.end) and gap.micros == gap.end - gap.start and any before in spans {
+        before.end == gap.start and is_late(before, gap.end, tolerance)
+      }
+    }
+  }
+
   claim every entry in result {
     every span in spans { entry.has_no_gap_in(span.start, span.end) }
   }
 
-  find_breaks(stretches.join(spans, tolerance), tolerance)
+  joined = stretches.join(spans, tolerance)
+  entries = find_breaks(joined, tolerance)
+  prove every span in spans {
+    if has_later_start(spans, span.start) and is_late_for_all(spans, span.start, tolerance) {
+      has_gap_until(entries, span.start)
+    }
+  } by {
+    gap_is_found(spans, joined, entries, span, tolerance)
+  }
+
+  entries
+}
+
+// If no stretch crosses a late start, then one begins there, and gets a gap.
+proof fn gap_is_found(
+  spans: [Span],
+  joined: [Stretch],
+  entries: [Entry],
+  late: Span,
+  tolerance: Tolerance,
+) {
+  require stretches.is_in_order(joined), are_gaps_judged(entries, joined, tolerance)
+  require every span in spans {
+    any stretch in joined { stretch.covers(span) }
+  }
+
+  require every stretch in joined {
+    stretch.is_made_of(spans) and not stretch.crosses(late.start)
+  }
+
+  require spans.has(late), has_later_start(spans, late.start)
+  require is_late_for_furthest(spans, late.start, tolerance)
+  claim has_gap_until(entries, late.start)
+
+  if spans.first_where(span => span.start < late.start) is some(earlier) {
+    continuity.one_ends_last(spans, earlier, late.start)
+  }
+
+  prove every span in spans {
+    if span.start < late.start { span.end < late.start }
+  }
+
+  prove any stretch in joined { stretch.start == late.start }
+  if joined.find_where(stretch => stretch.start == late.start) is some(i) {
+    prove every j in 0..i { joined[j].last.start < late.start }
+    prove every span in spans {
+      if span.start < late.start {
+        any j in 0..i { joined[j].covers(span) }
+      }
+    }
+
+    prove i > 0
+    prove every j in 0..i {
+      if is_furthest(joined, j, i) { ends_last_before(spans, joined[j].last, late.start) }
+    }
+
+    prove entries[i].has(:gap)
+  }
 }
 
 // Each stretch is expected where the furthest of the earlier ones ends. That needn't be the one
@@ -42,16 +143,8 @@ pub fn timeline(spans: [Span], tolerance: Tolerance) -> List<Entry> {
 // either, or the wide default tolerance of a slow stretch would hide an overlap between fast ones.
 fn find_breaks(in_order: [Stretch], tolerance: Tolerance) -> List<Entry> {
   proved require stretches.is_in_order(in_order)
-  claim result.size == in_order.size
-  claim every i in 0..result.size { result[i].stretch == in_order[i] }
+  claim are_gaps_judged(result, in_order, tolerance)
   claim if result.size > 0 { result[0].fault is none }
-  claim every i in 1..result.size {
-    any j in 0..i {
-      is_furthest(in_order, j, i)
-        and result[i].has(:gap) == is_late(in_order[j].last, in_order[i].start, tolerance)
-    }
-  }
-
   claim every i in 0..result.size {
     result[i].has(:overlap)
       == any j in 0..i { is_early(in_order[j].last, in_order[i].start, tolerance) }
@@ -82,9 +175,9 @@ fn find_breaks(in_order: [Stretch], tolerance: Tolerance) -> List<Entry> {
 
     before = in_order[furthest].last
     fault = if ended < done {
-      some(overlap(before, stretch))
+      some(overlap_of(before, stretch))
     } else {
-      gap(before, stretch, tolerance)
+      gap_before(before, stretch, tolerance)
     }
 
     entries.push(Entry { stretch, fault })
@@ -94,12 +187,12 @@ fn find_breaks(in_order: [Stretch], tolerance: Tolerance) -> List<Entry> {
   entries
 }
 
-fn gap(furthest: Span, next: Stretch, tolerance: Tolerance) -> Break? {
+fn gap_before(furthest: Span, next: Stretch, tolerance: Tolerance) -> Break? {
   if furthest.judge(next.start, tolerance) is not :late { return none }
   Break { kind: :gap, start: furthest.end, end: next.start, micros: next.start - furthest.end }
 }
 
-fn overlap(furthest: Span, next: Stretch) -> Break {
+fn overlap_of(furthest: Span, next: Stretch) -> Break {
   shorter = if next.last.ends_before(furthest) { next.last } else { furthest }
   micros = shorter.end - next.start + shorter.end_fraction.sign()
   Break { kind: :overlap, start: next.start, end: shorter.end, micros }
