@@ -1,6 +1,6 @@
 // What a gap and an overlap are, in terms of one channel's records alone. Only claims use these,
 // and they know nothing of stretches, so a mistake in joining records can't hide in them.
-import ./spans { Span, Tolerance, is_late }
+import ./spans { Span, Tolerance, is_early, is_late }
 
 pub spec fn has_start(spans: [Span], time: Int) -> Bool {
   any span in spans { span.start == time }
@@ -29,6 +29,13 @@ pub spec fn ends_last_before(spans: [Span], span: Span, time: Int) -> Bool {
 pub spec fn is_late_for_furthest(spans: [Span], time: Int, tolerance: Tolerance) -> Bool {
   every span in spans {
     if ends_last_before(spans, span, time) { is_late(span, time, tolerance) }
+  }
+}
+
+// Whether, of records that are in order of their starts, one starts early for another before it.
+pub spec fn has_early_start(in_order: [Span], tolerance: Tolerance) -> Bool {
+  any j in 0..in_order.size {
+    any i in 0..j { is_early(in_order[i], in_order[j].start, tolerance) }
   }
 }
 

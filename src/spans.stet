@@ -64,6 +64,11 @@ pub fn Span.sample_time(self, index: Int) -> Micros {
 }
 
 pub fn Span.ends_before(self, other: Span) -> Bool {
+  claim result
+    == ((@end * @rate.samples + @end_fraction) * other.rate.samples
+      < (other.end * other.rate.samples + other.end_fraction) * @rate.samples)
+  claim if @rate == other.rate { result == not is_outlasted(other, self) }
+
   if @end != other.end { return @end < other.end }
   @end_fraction * other.rate.samples < other.end_fraction * @rate.samples
 }
@@ -109,6 +114,27 @@ pub spec fn is_early(span: Span, next: Int, tolerance: Tolerance) -> Bool {
 pub proof fn later_is_still_late(span: Span, next: Int, later: Int, tolerance: Tolerance) {
   about is_late(span, next, tolerance), is_late(span, later, tolerance)
   claim if next <= later and is_late(span, next, tolerance) { is_late(span, later, tolerance) }
+}
+
+pub proof fn earlier_is_still_early(span: Span, next: Int, earlier: Int, tolerance: Tolerance) {
+  about is_early(span, next, tolerance), is_early(span, earlier, tolerance)
+  claim if earlier <= next and is_early(span, next, tolerance) {
+    is_early(span, earlier, tolerance)
+  }
+}
+
+// Whether `other` has the same rate, and ends no sooner.
+pub spec fn is_outlasted(span: Span, other: Span) -> Bool {
+  span.rate == other.rate
+    and (span.end < other.end
+      or (span.end == other.end and span.end_fraction <= other.end_fraction))
+}
+
+pub proof fn longer_is_still_overlapped(span: Span, longer: Span, next: Int, tolerance: Tolerance) {
+  about is_outlasted(span, longer), is_early(span, next, tolerance)
+  claim if is_outlasted(span, longer) and is_early(span, next, tolerance) {
+    is_early(longer, next, tolerance)
+  }
 }
 
 // Judges a record that starts at `next`, when it was expected at this span's end.

@@ -1,6 +1,8 @@
 // Joins one channel's records into continuous stretches.
-import ./continuity { has_start, is_late_for_all }
-import ./spans { Span, Tolerance, is_late }
+part proofs/stretches
+
+import ./continuity { has_early_start, has_start, is_late_for_all }
+import ./spans { Span, Tolerance, is_early, is_late, is_outlasted }
 import ./times { Micros }
 
 // Records of one rate, each of which starts on time for the ones before it. `last` is the one that
@@ -8,7 +10,7 @@ import ./times { Micros }
 pub data Stretch { start: Micros, last: Span, records: Size, samples: Size }
 
 pub spec fn Stretch.covers(self, span: Span) -> Bool {
-  @start <= span.start and span.end <= @last.end
+  @start <= span.start and is_outlasted(span, @last)
 }
 
 pub spec fn is_in_order(stretches: [Stretch]) -> Bool {
@@ -34,6 +36,13 @@ pub spec fn bridges_no_gap(stretches: [Stretch], spans: [Span], tolerance: Toler
   }
 }
 
+// Whether a stretch starts early for another before it.
+pub spec fn has_early_stretch(stretches: [Stretch], tolerance: Tolerance) -> Bool {
+  any j in 0..stretches.size {
+    any i in 0..j { is_early(stretches[i].last, stretches[j].start, tolerance) }
+  }
+}
+
 // Returns the stretches in order of their starts. Several can be open at once, so an hour that was
 // sent twice makes one more stretch, and doesn't break up the one that it repeats.
 pub fn join(spans: [Span], tolerance: Tolerance) -> List<Stretch> {
@@ -44,6 +53,7 @@ pub fn join(spans: [Span], tolerance: Tolerance) -> List<Stretch> {
 
   claim every stretch in result { stretch.is_made_of(spans) }
   claim bridges_no_gap(result, spans, tolerance)
+  claim has_early_stretch(result, tolerance) == has_early_start(spans.sorted(), tolerance)
   claim result.sum(stretch => stretch.records) == spans.size
   claim result.sum(stretch => stretch.samples) == spans.sum(span => span.count)
 
@@ -68,6 +78,7 @@ fn join_sorted(spans: [Span], tolerance: Tolerance) -> List<Stretch> {
 
   claim every stretch in result { stretch.is_made_of(spans) }
   claim bridges_no_gap(result, spans, tolerance)
+  claim has_early_stretch(result, tolerance) == has_early_start(spans, tolerance)
   claim result.sum(stretch => stretch.records) == spans.size
   claim result.sum(stretch => stretch.samples) == spans.sum(span => span.count)
 
@@ -75,6 +86,7 @@ fn join_sorted(spans: [Span], tolerance: Tolerance) -> List<Stretch> {
 
   // The positions of the stretches that may still grow, with the one that's due first on top.
   var open = Heap<Size>()
+  spec var has_overlap = false
   for done, span in spans {
     invariant is_in_order(stretches)
     invariant every stretch in stretches {
@@ -90,19 +102,81 @@ fn join_sorted(spans: [Span], tolerance: Tolerance) -> List<Stretch> {
     invariant stretches.sum(stretch => stretch.records) == done
     invariant stretches.sum(stretch => stretch.samples) == spans[..done].sum(each => each.count)
 
-    var position = stretches.size
-    if pop_due(edit open, stretches, span.start, tolerance) is some(due)
-        and stretches[due].last.rate == span.rate {
-      position = due
-      stretches[due].add(span)
+    invariant if has_overlap {
+      has_early_start(spans, tolerance) and has_early_stretch(stretches, tolerance)
     } else {
-      stretches.push(Stretch { start: span.start, last: span, records: 1, samples: span.count })
+      is_single_file(stretches, spans, done, tolerance)
+        and open.size == min(done, 1)
+        and if done > 0 { open.items()[0] == stretches.size - 1 }
     }
 
+    spec before = stretches
+    position = place(edit stretches, edit open, span, tolerance)
     open.push(position, (a, b) => is_due_first(stretches, a, b))
+
+    proof if has_overlap {
+      overlap_stays(before, stretches, position, span, tolerance)
+    } else if overlaps_newest(before, span, tolerance) {
+      first_overlap_shows(before, stretches, position, spans, done, tolerance)
+    } else {
+      single_file_goes_on(before, stretches, spans, done, tolerance)
+    }
+
+    spec has_overlap = has_overlap or overlaps_newest(before, span, tolerance)
   }
 
   stretches
+}
+
+// Whether the record began a new stretch at `at`, or was on time for the one there and joined it.
+spec fn is_placed(
+  before: [Stretch],
+  after: [Stretch],
+  at: Int,
+  span: Span,
+  tolerance: Tolerance,
+) -> Bool {
+  0 <= at <= before.size
+    and after.size == max(before.size, at + 1)
+    and (every i in 0..before.size { i == at or after[i] == before[i] })
+    and is_outlasted(span, after[at].last)
+    and if at == before.size {
+      after[at].start == span.start and after[at].last == span
+    } else {
+      after[at].start == before[at].start
+        and (after[at].last == span or after[at].last == before[at].last)
+        and is_outlasted(before[at].last, after[at].last)
+        and not is_late(before[at].last, span.start, tolerance)
+        and not is_early(before[at].last, span.start, tolerance)
+    }
+}
+
+// Adds a record to the open stretch that expects it, or else begins a new one with it. Returns that
+// stretch's position, which is no longer in `open`.
+fn place(
+  edit stretches: List<Stretch>,
+  edit open: Heap<Size>,
+  span: Span,
+  tolerance: Tolerance,
+) -> Size {
+  claim is_placed(old stretches, stretches, result, span, tolerance)
+  claim stretches.sum(each => each.records) == (old stretches).sum(each => each.records) + 1
+  claim stretches.sum(each => each.samples)
+    == (old stretches).sum(each => each.samples) + span.count
+  claim if (old open).size == 0 { open.size == 0 and result == (old stretches).size }
+  claim if (old open).items() is [only] and only < (old stretches).size {
+    (result == only or result == (old stretches).size)
+      and (open.size == 0 or is_early((old stretches)[only].last, span.start, tolerance))
+  }
+
+  if pop_due(edit open, stretches, span.start, tolerance) is some(due)
+      and stretches[due].last.rate == span.rate {
+    stretches[due].add(span)
+    return due
+  }
+
+  stretches.push(Stretch { start: span.start, last: span, records: 1, samples: span.count })
+  stretches.size - 1
 }
 
 fn Stretch.add(edit self, span: Span) {
@@ -120,7 +194,15 @@ fn pop_due(
   tolerance: Tolerance,
 ) -> Size? {
   claim if result is some(due) {
-    due < stretches.size and not is_late(stretches[due].last, start, tolerance)
+    due < stretches.size
+      and not is_late(stretches[due].last, start, tolerance)
+      and not is_early(stretches[due].last, start, tolerance)
+  }
+
+  claim if (old open).size == 0 { open.size == 0 and result is none }
+  claim if (old open).items() is [only] and only < stretches.size {
+    (result is none or result == only)
+      and (open.size == 0 or is_early(stretches[only].last, start, tolerance))
   }
 
   loop {

@@ -1,6 +1,7 @@
 // Finds the gaps and overlaps between one channel's stretches.
 import ./continuity {
-  ends_last_before, has_later_start, has_start, is_late_for_all, is_late_for_furthest,
+  ends_last_before, has_early_start, has_later_start, has_start, is_late_for_all,
+  is_late_for_furthest,
 }
 import ./spans { Span, Tolerance, is_early, is_late }
 import ./stretches { Stretch }
@@ -64,6 +65,9 @@ pub fn timeline(spans: [Span], tolerance: Tolerance) -> List<Entry> {
       has_gap_until(result, span.start)
     }
   }
+
+  // An overlap is reported just if some record starts early for one before it.
+  claim (any entry in result { entry.has(:overlap) }) == has_early_start(spans.sorted(), tolerance)
 
   // A gap runs from one record's end to a start that's late for it, and has no data in it.
   claim every entry in result {
