@@ -137,6 +137,27 @@ pub proof fn longer_is_still_overlapped(span: Span, longer: Span, next: Int, tol
   }
 }
 
+// A record that fits in the tolerance at the end of another is too short to have a wider one.
+pub proof fn inner_is_no_more_lenient(outer: Span, inner: Span, next: Int, tolerance: Tolerance) {
+  require not is_early(outer, inner.start, tolerance), inner.end < outer.end
+  claim if is_late(outer, next, tolerance) { is_late(inner, next, tolerance) }
+
+  if tolerance is :half_period {
+    (a, b) = (outer.rate.samples, inner.rate.samples)
+    (p, q) = (outer.rate.seconds * 1_000_000, inner.rate.seconds * 1_000_000)
+    prove -lateness(outer, inner.start) >= (outer.end - inner.start) * a
+    prove 2 * (outer.end - inner.start) * a <= p
+    prove (outer.end - inner.start) * b >= inner.count * q
+    prove (outer.end - inner.start) * b >= q
+    if is_late(outer, next, tolerance) {
+      prove 2 * (next - outer.end) * a > p
+      prove next - outer.end >= outer.end - inner.start
+      prove (next - outer.end) * b >= q
+      prove lateness(inner, next) >= (next - outer.end) * b
+    }
+  }
+}
+
 // Judges a record that starts at `next`, when it was expected at this span's end.
 pub fn Span.judge(self, next: Micros, tolerance: Tolerance) -> Arrival {
   claim (result is :late) == is_late(self, next, tolerance)

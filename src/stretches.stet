@@ -1,8 +1,8 @@
 // Joins one channel's records into continuous stretches.
 part proofs/stretches
 
-import ./continuity { has_early_start, has_start, is_late_for_all }
-import ./spans { Span, Tolerance, is_early, is_late, is_outlasted }
+import ./continuity { has_early_start, has_start, is_late_for_all, is_late_for_furthest }
+import ./spans { Span, Tolerance, inner_is_no_more_lenient, is_early, is_late, is_outlasted }
 import ./times { Micros }
 
 // Records of one rate, each of which starts on time for the ones before it. `last` is the one that
@@ -36,6 +36,15 @@ pub spec fn bridges_no_gap(stretches: [Stretch], spans: [Span], tolerance: Toler
   }
 }
 
+// The same, for a start that's only late for the record before it that ends last.
+pub spec fn bridges_no_miss(stretches: [Stretch], spans: [Span], tolerance: Tolerance) -> Bool {
+  every stretch in stretches {
+    every span in spans {
+      if stretch.crosses(span.start) { not is_late_for_furthest(spans, span.start, tolerance) }
+    }
+  }
+}
+
 // Whether a stretch starts early for another before it.
 pub spec fn has_early_stretch(stretches: [Stretch], tolerance: Tolerance) -> Bool {
   any j in 0..stretches.size {
@@ -53,12 +62,16 @@ pub fn join(spans: [Span], tolerance: Tolerance) -> List<Stretch> {
 
   claim every stretch in result { stretch.is_made_of(spans) }
   claim bridges_no_gap(result, spans, tolerance)
+  claim has_early_stretch(result, tolerance) or bridges_no_miss(result, spans, tolerance)
   claim has_early_stretch(result, tolerance) == has_early_start(spans.sorted(), tolerance)
   claim result.sum(stretch => stretch.records) == spans.size
   claim result.sum(stretch => stretch.samples) == spans.sum(span => span.count)
 
   // Only identical spans tie, so no trace of the files' order is left.
-  join_sorted(spans.sorted(), tolerance)
+  sorted = spans.sorted()
+  stretches = join_sorted(sorted, tolerance)
+  proof sorting_bridges_nothing(stretches, spans, sorted, tolerance)
+  stretches
 }
 
 pub proof fn order_is_ignored(a: [Span], b: [Span], tolerance: Tolerance) {
@@ -78,6 +91,7 @@ fn join_sorted(spans: [Span], tolerance: Tolerance) -> List<Stretch> {
 
   claim every stretch in result { stretch.is_made_of(spans) }
   claim bridges_no_gap(result, spans, tolerance)
+  claim has_early_stretch(result, tolerance) or bridges_no_miss(result, spans, tolerance)
   claim has_early_stretch(result, tolerance) == has_early_start(spans, tolerance)
   claim result.sum(stretch => stretch.records) == spans.size
   claim result.sum(stretch => stretch.samples) == spans.sum(span => span.count)
@@ -106,6 +120,7 @@ fn join_sorted(spans: [Span], tolerance: Tolerance) -> List<Stretch> {
       has_early_start(spans, tolerance) and has_early_stretch(stretches, tolerance)
     } else {
       is_single_file(stretches, spans, done, tolerance)
+        and bridges_no_miss(stretches, spans, tolerance)
         and open.size == min(done, 1)
         and if done > 0 { open.items()[0] == stretches.size - 1 }
     }
@@ -120,6 +135,7 @@ fn join_sorted(spans: [Span], tolerance: Tolerance) -> List<Stretch> {
       first_overlap_shows(before, stretches, position, spans, done, tolerance)
     } else {
       single_file_goes_on(before, stretches, spans, done, tolerance)
+      no_miss_is_bridged(before, stretches, spans, done, tolerance)
     }
 
     spec has_overlap = has_overlap or overlaps_newest(before, span, tolerance)

@@ -66,6 +66,16 @@ pub fn timeline(spans: [Span], tolerance: Tolerance) -> List<Entry> {
     }
   }
 
+  // Unless there's an overlap, it only has to be late for the one that ends last. The two only
+  // differ where records have different tolerances.
+  claim if not has_early_start(spans.sorted(), tolerance) {
+    every span in spans {
+      if has_later_start(spans, span.start) and is_late_for_furthest(spans, span.start, tolerance) {
+        has_gap_until(result, span.start)
+      }
+    }
+  }
+
   // An overlap is reported just if some record starts early for one before it.
   claim (any entry in result { entry.has(:overlap) }) == has_early_start(spans.sorted(), tolerance)
 
@@ -85,7 +95,9 @@ pub fn timeline(spans: [Span], tolerance: Tolerance) -> List<Entry> {
   joined = stretches.join(spans, tolerance)
   entries = find_breaks(joined, tolerance)
   prove every span in spans {
-    if has_later_start(spans, span.start) and is_late_for_all(spans, span.start, tolerance) {
+    if has_later_start(spans, span.start)
+        and is_late_for_furthest(spans, span.start, tolerance)
+        and every stretch in joined { not stretch.crosses(span.start) } {
       has_gap_until(entries, span.start)
     }
   } by {

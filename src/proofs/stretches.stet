@@ -44,6 +44,51 @@ proof fn single_file_goes_on(
   prove not has_early_stretch(after, tolerance)
 }
 
+proof fn no_miss_is_bridged(
+  before: [Stretch],
+  after: [Stretch],
+  spans: [Span],
+  done: Int,
+  tolerance: Tolerance,
+) {
+  require 0 <= done < spans.size, is_single_file(before, spans, done, tolerance)
+  require every i in done..spans.size { spans[done].start <= spans[i].start }
+  require every stretch in before { stretch.is_made_of(spans) }
+  require is_placed(before, after, after.size - 1, spans[done], tolerance)
+  require bridges_no_miss(before, spans, tolerance)
+  claim bridges_no_miss(after, spans, tolerance)
+
+  if after.size == before.size {
+    last = before[before.size - 1].last
+    prove every span in spans {
+      if last.start < span.start <= spans[done].start {
+        not is_late_for_furthest(spans, span.start, tolerance)
+      }
+    } by {
+      on_time_for_furthest(spans, last, span.start, tolerance)
+    }
+  }
+}
+
+// A start that isn't late for the newest stretch isn't late for an older record that outlasts it.
+proof fn on_time_for_furthest(spans: [Span], last: Span, time: Int, tolerance: Tolerance) {
+  require spans.has(last), last.start < time, not is_late(last, time, tolerance)
+  require every span in spans {
+    if span.start < time and last.end < span.end { not is_early(span, last.start, tolerance) }
+  }
+
+  claim not is_late_for_furthest(spans, time, tolerance)
+
+  continuity.one_ends_last(spans, last, time)
+  if spans.first_where(span => continuity.ends_last_before(spans, span, time)) is some(furthest) {
+    if last.end < furthest.end {
+      inner_is_no_more_lenient(furthest, last, time, tolerance)
+    } else {
+      prove continuity.ends_last_before(spans, last, time)
+    }
+  }
+}
+
 proof fn first_overlap_shows(
   before: [Stretch],
   after: [Stretch],
@@ -72,5 +117,31 @@ proof fn overlap_stays(
 
   prove every i in 0..before.size {
     is_outlasted(before[i].last, after[i].last) and before[i].start == after[i].start
+  }
+}
+
+proof fn sorting_bridges_nothing(
+  stretches: [Stretch],
+  spans: [Span],
+  sorted: [Span],
+  tolerance: Tolerance,
+) {
+  require is_permutation(spans, sorted)
+  claim if bridges_no_gap(stretches, sorted, tolerance) {
+    bridges_no_gap(stretches, spans, tolerance)
+  }
+
+  claim if bridges_no_miss(stretches, sorted, tolerance) {
+    bridges_no_miss(stretches, spans, tolerance)
+  }
+
+  prove every span in spans {
+    sorted.has(span)
+      and is_late_for_all(spans, span.start, tolerance)
+        == is_late_for_all(sorted, span.start, tolerance)
+      and is_late_for_furthest(spans, span.start, tolerance)
+        == is_late_for_furthest(sorted, span.start, tolerance)
+  } by {
+    continuity.order_plays_no_part(spans, sorted, span.start, tolerance)
   }
 }
