@@ -52,6 +52,30 @@ pub spec fn has_early_stretch(stretches: [Stretch], tolerance: Tolerance) -> Boo
   }
 }
 
+// Whether there are two stretches, of which one covers `a` and the other `b`.
+pub spec fn are_apart(stretches: [Stretch], a: Span, b: Span) -> Bool {
+  opaque
+  any p in 0..stretches.size {
+    any q in 0..stretches.size { p != q and stretches[p].covers(a) and stretches[q].covers(b) }
+  }
+}
+
+// Whether each of the first `count` records is apart from every one before it that it's early for.
+pub spec fn parts_overlaps(
+  stretches: [Stretch],
+  in_order: [Span],
+  count: Int,
+  tolerance: Tolerance,
+) -> Bool {
+  count <= in_order.size and every j in 0..count {
+    every i in 0..j {
+      if is_early(in_order[i], in_order[j].start, tolerance) {
+        are_apart(stretches, in_order[i], in_order[j])
+      }
+    }
+  }
+}
+
 // Returns the stretches in order of their starts. Several can be open at once, so an hour that was
 // sent twice makes one more stretch, and doesn't break up the one that it repeats.
 pub fn join(spans: [Span], tolerance: Tolerance) -> List<Stretch> {
@@ -64,6 +88,7 @@ pub fn join(spans: [Span], tolerance: Tolerance) -> List<Stretch> {
   claim bridges_no_gap(result, spans, tolerance)
   claim has_early_stretch(result, tolerance) or bridges_no_miss(result, spans, tolerance)
   claim has_early_stretch(result, tolerance) == has_early_start(spans.sorted(), tolerance)
+  claim parts_overlaps(result, spans.sorted(), spans.size, tolerance)
   claim result.sum(stretch => stretch.records) == spans.size
   claim result.sum(stretch => stretch.samples) == spans.sum(span => span.count)
 
@@ -93,6 +118,7 @@ fn join_sorted(spans: [Span], tolerance: Tolerance) -> List<Stretch> {
   claim bridges_no_gap(result, spans, tolerance)
   claim has_early_stretch(result, tolerance) or bridges_no_miss(result, spans, tolerance)
   claim has_early_stretch(result, tolerance) == has_early_start(spans, tolerance)
+  claim parts_overlaps(result, spans, spans.size, tolerance)
   claim result.sum(stretch => stretch.records) == spans.size
   claim result.sum(stretch => stretch.samples) == spans.sum(span => span.count)
 
@@ -113,6 +139,7 @@ fn join_sorted(spans: [Span], tolerance: Tolerance) -> List<Stretch> {
 
     invariant every stretch in stretches { stretch.is_made_of(spans) }
     invariant bridges_no_gap(stretches, spans, tolerance)
+    invariant parts_overlaps(stretches, spans, done, tolerance)
     invariant stretches.sum(stretch => stretch.records) == done
     invariant stretches.sum(stretch => stretch.samples) == spans[..done].sum(each => each.count)
 
@@ -129,6 +156,7 @@ fn join_sorted(spans: [Span], tolerance: Tolerance) -> List<Stretch> {
     position = place(edit stretches, edit open, span, tolerance)
     open.push(position, (a, b) => is_due_first(stretches, a, b))
 
+    proof overlaps_stay_apart(before, stretches, position, spans, done, tolerance)
     proof if has_overlap {
       overlap_stays(before, stretches, position, span, tolerance)
     } else if overlaps_newest(before, span, tolerance) {

@@ -1,4 +1,6 @@
 // Finds the gaps and overlaps between one channel's stretches.
+part proofs/timeline
+
 import ./continuity {
   ends_last_before, has_early_start, has_later_start, has_start, is_late_for_all,
   is_late_for_furthest,
@@ -33,18 +35,28 @@ spec fn is_furthest(in_order: [Stretch], index: Int, count: Int) -> Bool {
     and every i in 0..count { in_order[i].last.end <= in_order[index].last.end }
 }
 
-// Whether the entry has a gap just if its start is late for `before`, and then from that one's end.
+// Whether the entry has a gap just if its start is late for `before`, and its fault has the right
+// extent.
 spec fn Entry.is_judged_by(self, before: Span, tolerance: Tolerance) -> Bool {
-  @has(:gap) == is_late(before, @stretch.start, tolerance)
-    and if @fault is some(gap) and gap.kind is :gap {
+  @has(:gap) == is_late(before, @stretch.start, tolerance) and match @fault {
+    none => true
+    some(gap) if gap.kind is :gap =>
       gap.start == before.end and gap.end == @stretch.start and gap.micros == gap.end - gap.start
-    }
+    some(overlap) => overlap.start == @stretch.start
+      and overlap.end == min(before.end, @stretch.last.end)
+      and 0 <= overlap.micros - (overlap.end - overlap.start) <= 1
+  }
 }
 
-// Whether each entry after the first is judged by the furthest stretch before it.
-spec fn are_gaps_judged(entries: [Entry], in_order: [Stretch], tolerance: Tolerance) -> Bool {
+// Whether each entry after the first is judged by the furthest stretch before it, and is an overlap
+// just if it's early for any of them.
+spec fn are_judged(entries: [Entry], in_order: [Stretch], tolerance: Tolerance) -> Bool {
   entries.size == in_order.size
     and (every i in 0..entries.size { entries[i].stretch == in_order[i] })
+    and (every i in 0..entries.size {
+      entries[i].has(:overlap)
+        == any j in 0..i { is_early(in_order[j].last, in_order[i].start, tolerance) }
+    })
     and every i in 1..entries.size {
       any j in 0..i {
         is_furthest(in_order, j, i) and entries[i].is_judged_by(in_order[j].last, tolerance)
@@ -55,6 +67,28 @@ spec fn are_gaps_judged(entries: [Entry], in_order: [Stretch], tolerance: Tolera
 pub spec fn has_gap_until(entries: [Entry], time: Int) -> Bool {
   any entry in entries {
     entry.fault is some(gap) and gap.kind is :gap and gap.end == time
+  }
+}
+
+// Whether one overlap takes in all the time that `a` shares with `b`, which starts no sooner.
+spec fn has_overlap_of(entries: [Entry], a: Span, b: Span) -> Bool {
+  any entry in entries {
+    entry.fault is some(overlap)
+      and overlap.kind is :overlap
+      and overlap.start <= b.start
+      and min(a.end, b.end) <= overlap.end
+  }
+}
+
+// Whether there's such an overlap for every two records that share more time than the tolerance.
+spec fn has_every_overlap(entries: [Entry], in_order: [Span], tolerance: Tolerance) -> Bool {
+  every j in 0..in_order.size {
+    every i in 0..j {
+      if is_early(in_order[i], in_order[j].start, tolerance)
+          and is_early(in_order[j], in_order[j].start, tolerance) {
+        has_overlap_of(entries, in_order[i], in_order[j])
+      }
+    }
   }
 }
 
@@ -78,6 +112,7 @@ pub fn timeline(spans: [Span], tolerance: Tolerance) -> List<Entry> {
 
   // An overlap is reported just if some record starts early for one before it.
   claim (any entry in result { entry.has(:overlap) }) == has_early_start(spans.sorted(), tolerance)
+  claim has_every_overlap(result, spans.sorted(), tolerance)
 
   // A gap runs from one record's end to a start that's late for it, and has no data in it.
   claim every entry in result {
@@ -104,54 +139,8 @@ pub fn timeline(spans: [Span], tolerance: Tolerance) -> List<Entry> {
     gap_is_found(spans, joined, entries, span, tolerance)
   }
 
+  proof overlaps_are_found(spans.sorted(), joined, entries, tolerance)
   entries
-}
-
-// If no stretch crosses a late start, then one begins there, and gets a gap.
-proof fn gap_is_found(
-  spans: [Span],
-  joined: [Stretch],
-  entries: [Entry],
-  late: Span,
-  tolerance: Tolerance,
-) {
-  require stretches.is_in_order(joined), are_gaps_judged(entries, joined, tolerance)
-  require every span in spans {
-    any stretch in joined { stretch.covers(span) }
-  }
-
-  require every stretch in joined {
-    stretch.is_made_of(spans) and not stretch.crosses(late.start)
-  }
-
-  require spans.has(late), has_later_start(spans, late.start)
-  require is_late_for_furthest(spans, late.start, tolerance)
-  claim has_gap_until(entries, late.start)
-
-  if spans.first_where(span => span.start < late.start) is some(earlier) {
-    continuity.one_ends_last(spans, earlier, late.start)
-  }
-
-  prove every span in spans {
-    if span.start < late.start { span.end < late.start }
-  }
-
-  prove any stretch in joined { stretch.start == late.start }
-  if joined.find_where(stretch => stretch.start == late.start) is some(i) {
-    prove every j in 0..i { joined[j].last.start < late.start }
-    prove every span in spans {
-      if span.start < late.start {
-        any j in 0..i { joined[j].covers(span) }
-      }
-    }
-
-    prove i > 0
-    prove every j in 0..i {
-      if is_furthest(joined, j, i) { ends_last_before(spans, joined[j].last, late.start) }
-    }
-
-    prove entries[i].has(:gap)
-  }
 }
 
 // Each stretch is expected where the furthest of the earlier ones ends. That needn't be the one
@@ -159,13 +148,8 @@ proof fn gap_is_found(
 // either, or the wide default tolerance of a slow stretch would hide an overlap between fast ones.
 fn find_breaks(in_order: [Stretch], tolerance: Tolerance) -> List<Entry> {
   proved require stretches.is_in_order(in_order)
-  claim are_gaps_judged(result, in_order, tolerance)
+  claim are_judged(result, in_order, tolerance)
   claim if result.size > 0 { result[0].fault is none }
-  claim every i in 0..result.size {
-    result[i].has(:overlap)
-      == any j in 0..i { is_early(in_order[j].last, in_order[i].start, tolerance) }
-  }
-
   claim every entry in result {
     every stretch in in_order { entry.has_no_gap_in(stretch.start, stretch.last.end) }
   }

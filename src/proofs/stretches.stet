@@ -145,3 +145,37 @@ proof fn sorting_bridges_nothing(
     continuity.order_plays_no_part(spans, sorted, span.start, tolerance)
   }
 }
+
+// A record is on time for the stretch that it joins, so it's early for nothing that this covers.
+proof fn overlaps_stay_apart(
+  before: [Stretch],
+  after: [Stretch],
+  at: Int,
+  spans: [Span],
+  done: Int,
+  tolerance: Tolerance,
+) {
+  require 0 <= done < spans.size, parts_overlaps(before, spans, done, tolerance)
+  require is_placed(before, after, at, spans[done], tolerance)
+  require every stretch in before { stretch.start <= spans[done].start }
+  require every i in 0..done {
+    any stretch in before { stretch.covers(spans[i]) }
+  }
+
+  claim parts_overlaps(after, spans, done + 1, tolerance)
+
+  prove every p in 0..before.size {
+    every i in 0..done {
+      if before[p].covers(spans[i]) { after[p].covers(spans[i]) }
+    }
+  }
+
+  prove parts_overlaps(after, spans, done, tolerance)
+  prove every i in 0..done {
+    if is_early(spans[i], spans[done].start, tolerance) { are_apart(after, spans[i], spans[done]) }
+  } by {
+    if before.find_where(stretch => stretch.covers(spans[i])) is some(p) {
+      prove p != at and after[p].covers(spans[i]) and after[at].covers(spans[done])
+    }
+  }
+}
