@@ -39,6 +39,25 @@ pub spec fn has_early_start(in_order: [Span], tolerance: Tolerance) -> Bool {
   }
 }
 
+// Whether no record starts early for one before it, or late for the one before it that ends last.
+pub spec fn is_complete(spans: [Span], tolerance: Tolerance) -> Bool {
+  opaque
+  not has_early_start(spans.sorted(), tolerance) and every span in spans {
+    not (has_later_start(spans, span.start) and is_late_for_furthest(spans, span.start, tolerance))
+  }
+}
+
+// Whether some record starts early for one before it, or late for one before it that ends last. If
+// two tie for that and have different tolerances, records can be both complete and broken.
+pub spec fn is_broken(spans: [Span], tolerance: Tolerance) -> Bool {
+  opaque
+  has_early_start(spans.sorted(), tolerance) or any span in spans {
+    any before in spans {
+      ends_last_before(spans, before, span.start) and is_late(before, span.start, tolerance)
+    }
+  }
+}
+
 pub proof fn one_ends_last(spans: [Span], earlier: Span, time: Int) {
   require spans.has(earlier), earlier.start < time
   claim any span in spans { ends_last_before(spans, span, time) }

@@ -45,6 +45,13 @@ fn dump(files: Files) -> u8 {
 }
 
 fn gaps(files: Files, options: GapOptions) -> u8 {
+  // The exit code follows from the survey, which is made with the user's tolerance.
+  claim any Survey.report(_, used, _) returned totals {
+    (if options.tolerance is some(given) { used == :fixed(given) } else { used is :half_period })
+      and (if result == 0 { totals.is_continuous() })
+      and (if result == 1 { not totals.is_continuous() })
+  }
+
   tolerance: Tolerance = if options.tolerance is some(given) { :fixed(given) } else { :half_period }
   var survey = Survey()
   reading = inputs.each_record(files, (record, _) => survey.add(record))

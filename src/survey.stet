@@ -1,16 +1,28 @@
 // Gathers every channel's records, and writes the report of `mseed gaps`.
+import ./continuity { is_broken, is_complete }
 import ./records { Record }
 import ./spans { Span, Tolerance }
 import ./stretches { Stretch }
-import ./timeline { Break }
+import ./timeline { Break, Entry }
 import ./times { Micros }
 
 // Only the times are kept, and not the samples.
-pub type Survey { by_channel: Map<Text, List<Span>> }
+pub type Survey { pub readonly by_channel: Map<Text, List<Span>> }
 
 pub fn Survey.new() -> Survey { Survey { by_channel: Map() } }
 
 pub fn Survey.add(edit self, record: Record) {
+  // A record's span is added to its own channel, and nothing else changes.
+  claim every channel: Text {
+    before = (old @by_channel).get(channel) else []
+    (@by_channel.get(channel) else [])
+      == if channel == record.channel and record.content is :samples(samples) {
+        before + [samples.span]
+      } else {
+        before
+      }
+  }
+
   if record.content is :samples(samples) {
     @by_channel.get_or_insert(record.channel, []).push(samples.span)
   }
@@ -33,24 +45,49 @@ pub Totals is Shown {
 
 // Passes `print` a line for each stretch, gap and overlap, by channel and then by time.
 pub fn Survey.report(self, tolerance: Tolerance, print: fn(Str)) -> Totals {
-  var totals = Totals { channels: @by_channel.size }
-  for channel in @by_channel.keys().sorted() {
-    spans = @by_channel.get(channel) else panic("it's one of the map's keys")
-    for entry in timeline.timeline(spans, tolerance) {
-      if entry.fault is some(fault) {
-        print(break_line(channel, fault))
-        match fault.kind {
-          :gap => totals.gaps += 1
-          :overlap => totals.overlaps += 1
-        }
-      }
+  claim if result.is_continuous() {
+    every _, spans in @by_channel { is_complete(spans, tolerance) }
+  } else {
+    any _, spans in @by_channel { is_broken(spans, tolerance) }
+  }
 
-      print(stretch_line(channel, entry.stretch))
-      totals.stretches += 1
+  var totals = Totals { channels: @by_channel.size }
+  channels = @by_channel.keys().sorted()
+  for done, channel in channels {
+    invariant if totals.is_continuous() {
+      every i in 0..done {
+        @by_channel.get(channels[i]) is some(spans) and is_complete(spans, tolerance)
+      }
+    } else {
+      any _, spans in @by_channel { is_broken(spans, tolerance) }
     }
+
+    spans = @by_channel.get(channel) else panic("it's one of the map's keys")
+    report_channel(channel, timeline.timeline(spans, tolerance), edit totals, print)
   }
 
   totals
+}
+
+fn report_channel(channel: Str, entries: [Entry], edit totals: Totals, print: fn(Str)) {
+  claim totals.is_continuous()
+    == ((old totals).is_continuous() and every entry in entries { entry.fault is none })
+
+  for done, entry in entries {
+    invariant totals.is_continuous()
+      == ((old totals).is_continuous() and every i in 0..done { entries[i].fault is none })
+
+    if entry.fault is some(fault) {
+      print(break_line(channel, fault))
+      match fault.kind {
+        :gap => totals.gaps += 1
+        :overlap => totals.overlaps += 1
+      }
+    }
+
+    print(stretch_line(channel, entry.stretch))
+    totals.stretches += 1
+  }
 }
 
 fn break_line(channel: Str, fault: Break) -> Text {

@@ -64,7 +64,15 @@ spec fn are_judged(entries: [Entry], in_order: [Stretch], tolerance: Tolerance) 
     }
 }
 
-pub spec fn has_gap_until(entries: [Entry], time: Int) -> Bool {
+spec fn Break.is_real_gap(self, spans: [Span], tolerance: Tolerance) -> Bool {
+  has_start(spans, @end) and @micros == @end - @start and any before in spans {
+    ends_last_before(spans, before, @end)
+      and before.end == @start
+      and is_late(before, @end, tolerance)
+  }
+}
+
+spec fn has_gap_until(entries: [Entry], time: Int) -> Bool {
   any entry in entries {
     entry.fault is some(gap) and gap.kind is :gap and gap.end == time
   }
@@ -93,6 +101,12 @@ spec fn has_every_overlap(entries: [Entry], in_order: [Span], tolerance: Toleran
 }
 
 pub fn timeline(spans: [Span], tolerance: Tolerance) -> List<Entry> {
+  claim if every entry in result { entry.fault is none } {
+    continuity.is_complete(spans, tolerance)
+  } else {
+    continuity.is_broken(spans, tolerance)
+  }
+
   // A start that's late for all the records before it is reported as a gap.
   claim every span in spans {
     if has_later_start(spans, span.start) and is_late_for_all(spans, span.start, tolerance) {
@@ -114,13 +128,9 @@ pub fn timeline(spans: [Span], tolerance: Tolerance) -> List<Entry> {
   claim (any entry in result { entry.has(:overlap) }) == has_early_start(spans.sorted(), tolerance)
   claim has_every_overlap(result, spans.sorted(), tolerance)
 
-  // A gap runs from one record's end to a start that's late for it, and has no data in it.
+  // A gap runs from the furthest end so far to a start that's late for it, and has no data in it.
   claim every entry in result {
-    if entry.fault is some(gap) and gap.kind is :gap {
-      has_start(spans, gap.end) and gap.micros == gap.end - gap.start and any before in spans {
-        before.end == gap.start and is_late(before, gap.end, tolerance)
-      }
-    }
+    if entry.fault is some(gap) and gap.kind is :gap { gap.is_real_gap(spans, tolerance) }
   }
 
   claim every entry in result {
@@ -139,6 +149,7 @@ pub fn timeline(spans: [Span], tolerance: Tolerance) -> List<Entry> {
     gap_is_found(spans, joined, entries, span, tolerance)
   }
 
+  proof gaps_are_real(spans, joined, entries, tolerance)
   proof overlaps_are_found(spans.sorted(), joined, entries, tolerance)
   entries
 }

@@ -48,6 +48,27 @@ proof fn gap_is_found(
   }
 }
 
+proof fn gaps_are_real(spans: [Span], joined: [Stretch], entries: [Entry], tolerance: Tolerance) {
+  require stretches.is_in_order(joined), are_judged(entries, joined, tolerance)
+  require entries.size == 0 or entries[0].fault is none
+  require every span in spans {
+    any stretch in joined { stretch.covers(span) }
+  }
+
+  require every stretch in joined { stretch.is_made_of(spans) }
+  claim every entry in entries {
+    if entry.fault is some(gap) and gap.kind is :gap { gap.is_real_gap(spans, tolerance) }
+  }
+
+  prove every i in 1..entries.size {
+    every j in 0..i {
+      if is_furthest(joined, j, i) and is_late(joined[j].last, joined[i].start, tolerance) {
+        ends_last_before(spans, joined[j].last, joined[i].start)
+      }
+    }
+  }
+}
+
 proof fn overlaps_are_found(
   in_order: [Span],
   joined: [Stretch],
