@@ -10,10 +10,27 @@ type RateTerm = Int where 1 <= it <= 1 << 30
 // So many samples in so many seconds.
 pub data Rate { samples: RateTerm, seconds: RateTerm }
 
+// Whether the rate is the one that the SEED manual gives for each pairing of signs.
+pub spec fn Rate.is_given_by(self, factor: Int, multiplier: Int) -> Bool {
+  opaque
+  (samples, seconds) = if multiplier == 0 {
+    if factor > 0 { (factor, 1) } else { (1, -factor) }
+  } else if factor > 0 {
+    if multiplier > 0 { (factor * multiplier, 1) } else { (factor, -multiplier) }
+  } else {
+    if multiplier > 0 { (multiplier, -factor) } else { (1, factor * multiplier) }
+  }
+
+  @samples * seconds == samples * @seconds
+}
+
 // Returns the rate that a header gives, in lowest terms, so that equal rates compare equal. Each of
 // the two numbers multiplies the rate if it's positive, and divides it if it's negative. A factor
 // of 0 means that there's no rate, and a multiplier of 0 has no effect.
 pub fn rate_of(factor: i16, multiplier: i16) -> Rate? {
+  claim (result is none) == (factor == 0)
+  claim if result is some(rate) { rate.is_given_by(factor, multiplier) }
+
   if factor == 0 { return none }
   samples = max(Int(factor), 1) * max(Int(multiplier), 1)
   seconds = max(-Int(factor), 1) * max(-Int(multiplier), 1)
@@ -47,6 +64,8 @@ pub Span is Ordered
 
 // Returns none if the span would end after the year 9999.
 pub fn span_of(start: Micros, count: SampleCount, rate: Rate) -> Span? {
+  claim (result is not none)
+    == times.is_in_range(start + count * rate.seconds * 1_000_000 / rate.samples)
   claim if result is some(span) {
     span.start == start and span.count == count and span.rate == rate
   }
@@ -59,6 +78,7 @@ pub fn span_of(start: Micros, count: SampleCount, rate: Rate) -> Span? {
 // Returns the time of a sample, rounded down to a microsecond.
 pub fn Span.sample_time(self, index: Int) -> Micros {
   require 0 <= index < @count
+  claim 0 <= index * @rate.seconds * 1_000_000 - (result - @start) * @rate.samples < @rate.samples
 
   Int(@start + i128(index) * @rate.seconds * micros_per_second / @rate.samples)
 }

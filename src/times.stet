@@ -17,6 +17,37 @@ pub data Correction { ticks: i32, is_applied: Bool }
 
 spec fn is_leap_year(year: Int) -> Bool { year % 4 == 0 and (year % 100 != 0 or year % 400 == 0) }
 
+// The days from the start of 1970 to the start of a year from 0 on.
+spec fn days_until(year: Int) -> Int {
+  365 * year + (year + 3) / 4 - (year + 99) / 100 + (year + 399) / 400 - 719_528
+}
+
+// Only the calendar's count has both of these, so the formula needn't be taken on trust.
+pub proof fn days_follow_the_calendar(year: Int) {
+  require year >= 0
+  claim days_until(1970) == 0
+  claim days_until(year + 1) == days_until(year) + if is_leap_year(year) { 366 } else { 365 }
+}
+
+pub spec fn Stamp.exists(self) -> Bool {
+  is_date(@year, @day) and @hour <= 23 and @minute <= 59 and @second <= 60 and @ticks <= 9999
+}
+
+// The microseconds from the start of 1970.
+pub spec fn Stamp.since_1970(self) -> Int {
+  opaque
+  (days_until(@year) + @day - 1) * 86_400_000_000
+    + Int(@hour) * 3_600_000_000
+    + Int(@minute) * 60_000_000
+    + Int(@second) * 1_000_000
+    + Int(@ticks) * 100
+}
+
+// Whether a time lies in the years 0 to 9999.
+pub spec fn is_in_range(micros: Int) -> Bool {
+  days_until(0) * 86_400_000_000 <= micros < days_until(10_000) * 86_400_000_000
+}
+
 pub fn is_date(year: u16, day: u16) -> Bool {
   claim result == (year <= 9999 and 1 <= day <= if is_leap_year(year) { 366 } else { 365 })
 
@@ -26,6 +57,9 @@ pub fn is_date(year: u16, day: u16) -> Bool {
 // Returns none if there's no such time. Second 60, a leap second, counts as the next minute's
 // first.
 pub fn Stamp.micros(self) -> Micros? {
+  claim (result is not none) == (@exists() and is_in_range(@since_1970()))
+  claim if result is some(micros) { micros == @since_1970() }
+
   if not is_date(@year, @day) or @hour > 23 or @minute > 59 or @second > 60 or @ticks > 9999 {
     return none
   }
