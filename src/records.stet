@@ -2,6 +2,7 @@
 import ./blockettes { FineTiming, Layout }
 import ./byte_order { ByteOrder, is_reversed, signed }
 import ./header { Header, header_size }
+import ./manual
 import ./problems { Damage, Unsupported }
 import ./spans { SampleCount, Span }
 import ./times { Correction, Micros }
@@ -53,22 +54,46 @@ pub data Record {
   content: Content,
 }
 
+// Whether the record has the start, length and content that these bytes give in its header's order.
+pub spec fn Record.is_in(self, bytes: [u8]) -> Bool {
+  require bytes.size >= header_size
+
+  order = @header_order
+  (count, width, rate) = (
+    manual.sample_count(bytes, order),
+    manual.sample_width(bytes, order),
+    manual.rate(bytes, order),
+  )
+  @start == manual.start(bytes, order)
+    and blockettes.find(bytes, order, manual.first_blockette(bytes, order), 1000) is some(at)
+    and @layout.is_at(bytes, at)
+    and match @content {
+      :empty => count == 0
+      :unsupported(_) => count > 0 and (width is none or rate is none)
+      :samples(samples) => samples.span.start == @start
+        and samples.span.count == count
+        and samples.span.rate == rate
+        and samples.order == @layout.sample_order
+        and samples.encoding.width == width
+        and samples.offset == manual.data_offset(bytes, order)
+        and appears_at(bytes, samples.bytes, samples.offset)
+    }
+}
+
 // Reads the record that the bytes begin with.
 pub fn read_record(bytes: [u8]) -> Record fails Damage {
-  // The header's correction counts once if bit 1 of the activity flags is clear, and otherwise not
-  // at all. Blockette 1001's microseconds always count once.
+  claim succeeds
+    == (bytes.size >= header_size and manual.is_sound(bytes, header.header_order(bytes)))
   claim if succeeds {
-    bytes.size >= header_size
-      and header.read_header(bytes, result.header_order).stamp.micros() is some(stamped)
-      and result.start
-        == stamped
-          + (if (bytes[36] & 2) == 0 { 100 * signed(result.header_order, bytes, 40, 4) } else { 0 })
-          + (if result.fine_timing is some(fine) { Int(fine.extra_micros) } else { 0 })
+    result.header_order == header.header_order(bytes)
+      and result.is_in(bytes)
+      and result.channel == header.channel_name(bytes)
   }
 
-  // The samples are timed from that start, and read in blockette 1000's byte order.
   claim if succeeds and result.content is :samples(samples) {
-    samples.span.start == result.start and samples.order == result.layout.sample_order
+    every i in 0..samples.span.count {
+      manual.sample(bytes, result.header_order, i) == Int(samples.value(i))
+    }
   }
 
   if not header.has_signature(bytes) { fail :not_a_record }
