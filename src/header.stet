@@ -32,15 +32,29 @@ pub fn has_signature(bytes: [u8]) -> Bool {
     and bytes[..6].all(byte => byte is '0'..='9' | ' ' | 0)
 }
 
+// Whether the header can only be in this order: its date exists, and either doesn't in the other
+// order, or the first blockette comes soon after the header.
+pub spec fn shows_order(bytes: [u8], order: ByteOrder) -> Bool {
+  require bytes.size >= header_size
+
+  other: ByteOrder = if order is :big { :little } else { :big }
+  is_dated(bytes, order)
+    and (not is_dated(bytes, other) or header_size <= unsigned(order, bytes, 46, 2) < 256)
+}
+
+spec fn is_dated(bytes: [u8], order: ByteOrder) -> Bool {
+  require bytes.size >= header_size
+
+  times.is_date(u16(unsigned(order, bytes, 20, 2)), u16(unsigned(order, bytes, 22, 2)))
+}
+
 // A header doesn't state its own byte order, so it's the one in which the date exists. A few dates,
 // such as 1 January 2056, exist in both. Then it's the one that puts the first blockette nearer,
 // since that usually follows the header at once, and 48 with its bytes swapped is 12,288.
 pub fn header_order(bytes: [u8]) -> ByteOrder {
   require bytes.size >= header_size
   claim every order: ByteOrder {
-    if has_date(bytes, order) and header_size <= unsigned(order, bytes, 46, 2) < 256 {
-      result == order
-    }
+    if shows_order(bytes, order) { result == order }
   }
 
   if not has_date(bytes, :little) { return :big }
