@@ -33,13 +33,14 @@ pub fn has_signature(bytes: [u8]) -> Bool {
 }
 
 // Whether the header can only be in this order: its date exists, and either doesn't in the other
-// order, or the first blockette comes soon after the header.
+// order, or the first blockette has a usual offset.
 pub spec fn shows_order(bytes: [u8], order: ByteOrder) -> Bool {
   require bytes.size >= header_size
 
   other: ByteOrder = if order is :big { :little } else { :big }
-  is_dated(bytes, order)
-    and (not is_dated(bytes, other) or header_size <= unsigned(order, bytes, 46, 2) < 256)
+  first = unsigned(order, bytes, 46, 2)
+  is_usual = header_size <= first and (first < 256 or (first % 4 == 0 and first <= 1024))
+  is_dated(bytes, order) and (is_usual or not is_dated(bytes, other))
 }
 
 spec fn is_dated(bytes: [u8], order: ByteOrder) -> Bool {
@@ -59,7 +60,11 @@ pub fn header_order(bytes: [u8]) -> ByteOrder {
 
   if not has_date(bytes, :little) { return :big }
   if not has_date(bytes, :big) { return :little }
-  if ByteOrder.little.u16_at(bytes, 46) < ByteOrder.big.u16_at(bytes, 46) { :little } else { :big }
+
+  // An offset inside the header is no place for a blockette, so it counts as further than any
+  // other.
+  (big, little) = (ByteOrder.big.u16_at(bytes, 46), ByteOrder.little.u16_at(bytes, 46))
+  if (little < header_size, little) < (big < header_size, big) { :little } else { :big }
 }
 
 fn has_date(bytes: [u8], order: ByteOrder) -> Bool {

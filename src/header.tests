@@ -46,6 +46,17 @@ test "the byte order is found on the days that exist in both" {
   }
 }
 
+test "on those days, a first blockette isn't taken to lie inside the header" {
+  offset = each(u16(256), 512, 4096)
+  var big = big_copy(), little = little_copy()
+  for (at, value) in [(20, u16(2056)), (22, 1), (46, offset)] {
+    big.store_be16(at, value)
+    little.store_le16(at, value)
+  }
+
+  expect header_order(big) == :big and header_order(little) == :little
+}
+
 test "no other activity flag says that the correction was applied" {
   var bytes = big_copy()
   bytes[36] = 0b1111_1101
