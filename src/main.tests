@@ -140,3 +140,112 @@ test "a command and a file are needed" with scenarios {
     expect run_command("--help").stdout.contains("usage")
   })
 }
+
+// What a generated file is made of.
+type Part =
+  | sound(is_little: Bool, is_long: Bool)
+  | no_samples
+  | steim
+  | no_rate
+  | cut(size: u8)
+  | changed(position: u8, byte: u8)
+  | junk(List<u8>)
+
+type Parts = List<Part> where it.size <= 12
+
+fn Part.bytes(self) -> List<u8> {
+  match self {
+    :sound(is_little, is_long) => {
+      plan = Plan { size_exponent: if is_long { 12 } else { 7 } }
+      if is_little { plan.little().bytes() } else { plan.bytes() }
+    }
+    :no_samples => Plan { samples: [] }.bytes()
+    :steim => Plan { encoding: 11 }.bytes()
+    :no_rate => Plan { factor: 0 }.bytes()
+    :cut(size) => copy Plan {}.bytes()[..size]
+    :changed(position, byte) => {
+      var bytes = Plan { extra_micros: 3 }.bytes()
+      bytes[position % 64] = byte
+      bytes
+    }
+    :junk(bytes) => bytes
+  }
+}
+
+fn number(text: Str) -> Int { text.to_int() else panic("{text} should be a number") }
+
+// Returns the ranges of a file's bytes that `list` printed a row or a problem for, in order.
+fn accounted_for(listed: CommandResult, name: Str, size: Int) -> List<(Int, Int)> {
+  var ranges = List<(Int, Int)>()
+  for row in listed.stdout.lines() {
+    if row.words().list() is [.., bytes, _, _, _, place]
+        and place.strip_prefix("{name}@") is some(offset) {
+      ranges.push((number(offset), number(offset) + number(bytes)))
+    }
+  }
+
+  for line in listed.stderr.lines() {
+    message = line.strip_prefix("mseed: {name}: ") else continue
+    if message.words().list() is ["bytes", first, "to", last, ..] {
+      ranges.push((number(first), number(last.trim_suffix(":")) + 1))
+    } else {
+      ranges.push((0, size))
+    }
+  }
+
+  ranges.sorted()
+}
+
+test "each byte is in one row or one problem, and the exit codes agree" (
+  first: Parts,
+  second: Parts,
+) with scenarios {
+  with_tool(() => {
+    files = [
+      ("a", first.flat_map(part => part.bytes())),
+      ("b", second.flat_map(part => part.bytes())),
+    ]
+    for (name, contents) in files { write_file(name, contents) }
+    listed = run_command("list a b")
+    for (name, contents) in files {
+      var reached = 0
+      for (start, end) in accounted_for(listed, name, contents.size) {
+        expect start == reached and (start < end or contents.is_empty())
+        reached = end
+      }
+
+      expect reached == contents.size
+    }
+
+    is_whole = listed.stderr == ""
+    expect listed.exit_code == if is_whole { 0 } else { 3 }
+    if [first, second].all(
+      parts => parts.size > 0 and parts.all(part => part is :sound(_, _) | :no_samples)
+    ) {
+      expect is_whole
+    } else if [first, second].any(
+      parts => parts.is_empty() or parts.any(part => part is :steim | :no_rate)
+    ) {
+      expect not is_whole
+    }
+
+    // The other commands use the same records, and report the same problems.
+    samples = listed.stdout.lines()[1..].sum(row => number(row.words().list()[3]))
+    dumped = run_command("dump a b")
+    expect dumped.stdout.lines().size == samples
+    expect dumped.exit_code == listed.exit_code and dumped.stderr == listed.stderr
+
+    found = run_command("gaps a b")
+    lines = found.stdout.lines().map(line => line.words().list())
+    expect lines.sum(line => if line is [_, "stretch", _, _, _, _, count, ..] {
+      number(count)
+    } else {
+      0
+    }) == samples
+
+    has_break = lines.any(line => line is [_, "gap" | "overlap", ..])
+    expect found.exit_code == if not is_whole { 3 } else if has_break { 1 } else { 0 }
+    expect found.stderr == listed.stderr
+    expect found.stdout.contains("Some input couldn't be used") == not is_whole
+  })
+}

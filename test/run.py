@@ -53,3 +53,21 @@ dumped, errors = run("dump", "largest", code=3)
 assert [int(line.split()[2]) for line in dumped] == 2 * list(range(65_535))
 assert errors == [f"mseed: largest: bytes {len(largest)} to {len(largest) + len(junk) - 1}: "
                   "damaged: not a miniSEED record"]
+
+# Sound records of every length between runs of damage, so that both lie across the places where the
+# program refills its buffer. Every record is listed, and all the other bytes are reported.
+mixed, records, damage = bytearray(), [], []
+for index in range(400):
+    sound = record(index, [index] * 8, rng.choice("<>"), exponent=rng.randint(7, 20))
+    records.append((len(mixed), len(sound)))
+    mixed += sound
+    if rng.random() < 0.5:
+        bad = rng.choice([sound[:rng.randrange(1, 60)], bytes(rng.randrange(1, 1 << rng.randint(1, 21)))])
+        damage.append((len(mixed), len(bad)))
+        mixed += bad
+write("mixed", mixed)
+for name, stdin in (("mixed", None), ("-", bytes(mixed))):
+    rows, errors = run("list", name, code=3, stdin=stdin)
+    assert [(int(row.split("@")[1]), int(row.split()[7])) for row in rows[1:]] == records
+    assert [line.split(": ")[2] for line in errors] == [
+        f"bytes {start} to {start + size - 1}" for start, size in damage]
