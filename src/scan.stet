@@ -1,5 +1,7 @@
 // Divides a file into records and the parts that can't be used, and finds its footing after damage.
 import ./blockettes { max_record_size }
+import ./header { header_order, header_size }
+import ./manual
 import ./problems { Problem, Unsupported }
 import ./records { Record }
 
@@ -25,12 +27,45 @@ pub fn other_format(file: [u8]) -> Unsupported? {
   }
 }
 
+// Whether a sound record starts at this offset, whatever its encoding.
+spec fn has_record_at(window: [u8], at: Int) -> Bool {
+  opaque
+  0 <= at
+    and at + header_size <= window.size <= 1 << 48
+    and manual.is_sound(window[at..], header_order(window[at..]))
+}
+
 // Says what the window begins with, and how many bytes that takes up.
 pub fn next_piece(window: [u8]) -> Piece {
   require not window.is_empty()
   claim never panics
   claim terminates
   claim 1 <= result.size <= window.size
+
+  // A record is passed on as it's written, and only if its samples can be used.
+  claim if result.finding is :record(record) {
+    has_record_at(window, 0)
+      and record.is_in(window)
+      and record.content is not :unsupported(_)
+      and result.size == record.layout.record_size
+  }
+
+  // Damage ends at the first sound record, and a sound record is only called damaged if another
+  // starts inside it.
+  claim if not has_record_at(window, 0) {
+    result.finding is :problem(:damaged(_))
+      and every at in 1..result.size { not has_record_at(window, at) }
+  } else if result.finding is :problem(:damaged(_)) {
+    has_record_at(window, result.size)
+      and records.read_record(window) returns record
+      and result.size < record.layout.record_size
+  }
+
+  claim if result.finding is :problem(:unsupported(_)) {
+    records.read_record(window) returns record
+      and record.content is :unsupported(_)
+      and result.size == record.layout.record_size
+  }
 
   record = records.read_record(window) catch damage {
     // A damaged record's length can't be trusted, so the next record may start at any byte.
@@ -69,6 +104,8 @@ fn find_intruder(window: [u8], record: Record) -> Size? {
 // Returns the first offset from `first` up to `limit` at which a sound record starts.
 fn find_record(window: [u8], first: Size, limit: Size) -> Size? {
   require limit <= window.size
+  claim if result is some(at) { first <= at < limit and has_record_at(window, at) }
+  claim every at in first..(result else limit) { not has_record_at(window, at) }
 
   for at in first..limit {
     if starts_with_record(window[at..]) { return at }
