@@ -2,9 +2,10 @@
 import cli
 import io
 import printf
+import system
 import ./problems { Problem, Skipped }
 import ./records { Record }
-import ./scan
+import ./scan { Finding }
 
 // How well the input could be read, from best to worst.
 pub type Reading = whole | partial | failed
@@ -15,6 +16,9 @@ pub data Place { file: Str, offset: Size }
 // Passes every sound record to `visit`, in the order of the files. A bad file doesn't stop the
 // rest.
 pub fn each_record(files: [cli.FileOrDash], visit: fn(Record, Place)) -> Reading {
+  claim (result is :whole) == not complain called
+  claim if result is :whole { read_records.calls.size == files.size }
+
   var worst = Reading.whole
   for file in files {
     name = printf.replace_control_chars(file.text())
@@ -30,6 +34,14 @@ pub fn each_record(files: [cli.FileOrDash], visit: fn(Record, Place)) -> Reading
 }
 
 fn read_file(take input: io.Reader, name: Str, visit: fn(Record, Place)) -> Reading {
+  proved require input.position() == 0 and input.end == system.no_limit
+  claim if succeeds { (result is :whole) == not complain called }
+  claim if succeeds and result is :whole {
+    read_records returned _ and read_records.calls.size == 1
+  }
+
+  claim if succeeds { complain called or read_records returned _ }
+
   if input.fill(scan.lookahead) == 0 {
     complain(name, "the file is empty")
     return :partial
@@ -43,26 +55,76 @@ fn read_file(take input: io.Reader, name: Str, visit: fn(Record, Place)) -> Read
   read_records(edit input, name, visit)
 }
 
+// Whether the bytes before this offset, and no others, have been accounted for.
+spec fn is_accounted_to(offset: Int) -> Bool {
+  if account_for called {
+    last account_for(_, end, _, _, _) returned _ and end == offset
+  } else {
+    offset == 0
+  }
+}
+
 fn read_records(edit input: io.Reader, name: Str, visit: fn(Record, Place)) -> Reading {
+  proved require input.position() == 0 and input.end == system.no_limit
+  claim never uses files except [files.read]
+
+  // Each range begins where the one before it ended, and the last ends where the file does.
+  claim before account_for(start, end, finding, _, _) {
+    is_accounted_to(start)
+      and start < end
+      and if finding is :record(record) { end == start + record.layout.record_size }
+  }
+
+  claim every contents: List<u8> {
+    if succeeds and io.holds(old input.name, contents) { is_accounted_to(contents.size) }
+  }
+
+  // A record is the one that the file has at that place.
+  claim before account_for(start, _, finding, _, _) {
+    if finding is :record(record) {
+      last scan.next_piece(window) returned _
+        and record.is_in(window)
+        and every contents: List<u8> {
+          if io.holds(old input.name, contents) { appears_at(contents, window, start) }
+        }
+    }
+  }
+
+  claim if succeeds { (result is :whole) == not complain called }
+
   var reading = Reading.whole
 
   // A run of the same problem gets one report, so this waits until the run ends.
   var run: Skipped? = none
   while input.fill(scan.lookahead) > 0 {
+    invariant input.name == old input.name and input.end == system.no_limit
+    invariant if run is some(skipped) {
+      is_accounted_to(skipped.start)
+        and skipped.start < skipped.end
+        and skipped.end == input.position()
+    } else {
+      is_accounted_to(input.position())
+    }
+
+    invariant (reading is :whole) == (run is none and not complain called)
+    invariant every contents: List<u8> {
+      if io.holds(input.name, contents) { input.position() <= contents.size }
+    }
+
     start = input.position()
     piece = scan.next_piece(input.buffered())
     size = piece.size
     match piece.finding {
-      :record(record) => {
-        report_skipped(name, run.take())
-        visit(record, Place { file: name, offset: start })
+      :record(_) => {
+        report_skipped(run.take(), name, visit)
+        account_for(start, start + size, piece.finding, name, visit)
       }
       :problem(problem) => {
         reading = :partial
         if edit run is some(skipped) and skipped.absorbs(problem) {
           skipped.end = start + size
         } else {
-          report_skipped(name, run)
+          report_skipped(run, name, visit)
           run = Skipped { start, end: start + size, problem }
         }
       }
@@ -71,13 +133,22 @@ fn read_records(edit input: io.Reader, name: Str, visit: fn(Record, Place)) -> R
     input.skip(size)
   }
 
-  report_skipped(name, run)
+  report_skipped(run, name, visit)
   reading
 }
 
-fn report_skipped(name: Str, run: Skipped?) {
+fn report_skipped(run: Skipped?, name: Str, visit: fn(Record, Place)) {
   if run is some(skipped) {
-    complain(name, "bytes {skipped.start} to {skipped.end - 1}: {skipped.problem}")
+    account_for(skipped.start, skipped.end, :problem(skipped.problem), name, visit)
+  }
+}
+
+// Passes on the record in the bytes from `start` up to `end`, or reports their problem. Every range
+// of a file comes through here, so that a claim can say that none is left out.
+fn account_for(start: Size, end: Size, finding: Finding, name: Str, visit: fn(Record, Place)) {
+  match finding {
+    :record(record) => visit(record, Place { file: name, offset: start })
+    :problem(problem) => complain(name, "bytes {start} to {end - 1}: {problem}")
   }
 }
 

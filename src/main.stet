@@ -66,6 +66,11 @@ fn gaps(files: Files, options: GapOptions) -> u8 {
 }
 
 fn main() -> u8 {
+  // Once the command line is accepted, the exit code is 2 or 3 just if a problem was reported.
+  claim if inputs.each_record called { (result >= 2) == inputs.complain called }
+  claim never uses files except [files.read]
+  claim never uses programs
+
   command = cli.read<Command>("mseed") catch e { return cli.report(e) }
   match command {
     :list(files) => list(files)
