@@ -1,4 +1,6 @@
 // mseed: inspects miniSEED 2.4 files whose samples are uncompressed integers.
+must only panic explicitly
+
 import cli
 import ./inputs { Reading }
 import ./listing

@@ -79,6 +79,7 @@ pub spec fn parts_overlaps(
 // Returns the stretches in order of their starts. Several can be open at once, so an hour that was
 // sent twice makes one more stretch, and doesn't break up the one that it repeats.
 pub fn join(spans: [Span], tolerance: Tolerance) -> List<Stretch> {
+  claim terminates
   claim is_in_order(result)
   claim every span in spans {
     any stretch in result { stretch.covers(span) }
@@ -128,6 +129,7 @@ fn join_sorted(spans: [Span], tolerance: Tolerance) -> List<Stretch> {
   var open = Heap<Size>()
   spec var has_overlap = false
   for done, span in spans {
+    invariant every position in open.items() { position < stretches.size }
     invariant is_in_order(stretches)
     invariant every stretch in stretches {
       every i in done..spans.size { stretch.start <= spans[i].start }
@@ -203,6 +205,8 @@ fn place(
   span: Span,
   tolerance: Tolerance,
 ) -> Size {
+  proved require every position in open.items() { position < stretches.size }
+  claim every position in open.items() { position < stretches.size }
   claim is_placed(old stretches, stretches, result, span, tolerance)
   claim stretches.sum(each => each.records) == (old stretches).sum(each => each.records) + 1
   claim stretches.sum(each => each.samples)
@@ -226,7 +230,7 @@ fn place(
 fn Stretch.add(edit self, span: Span) {
   if @last.ends_before(span) { @last = span }
   @records += 1
-  @samples += span.count
+  @samples = Size.of(@samples + span.count) else panic("2^40 records wouldn't fit in memory")
 }
 
 // Takes out the open stretch that expects a record at `start`, if there is one. Those that it's too
@@ -237,6 +241,8 @@ fn pop_due(
   start: Micros,
   tolerance: Tolerance,
 ) -> Size? {
+  proved require every position in open.items() { position < stretches.size }
+  claim every position in open.items() { position < stretches.size }
   claim if result is some(due) {
     due < stretches.size
       and not is_late(stretches[due].last, start, tolerance)
@@ -250,6 +256,8 @@ fn pop_due(
   }
 
   loop {
+    invariant every position in open.items() { position < stretches.size }
+
     first: Size = try open.peek()
     arrival = stretches[first].last.judge(start, tolerance)
     if arrival is :early { return none }
@@ -260,6 +268,8 @@ fn pop_due(
 
 // Of two stretches that end together, the older one goes on.
 fn is_due_first(stretches: [Stretch], a: Size, b: Size) -> Bool {
-  (end_a, end_b) = (stretches[a].last, stretches[b].last)
+  (some(first), some(second)) = (stretches.get(a), stretches.get(b))
+    else panic("a Heap only compares the positions that it holds")
+  (end_a, end_b) = (first.last, second.last)
   end_a.ends_before(end_b) or (not end_b.ends_before(end_a) and a < b)
 }

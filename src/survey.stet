@@ -4,7 +4,7 @@ import ./records { Record }
 import ./spans { Span, Tolerance }
 import ./stretches { Stretch }
 import ./timeline { Break, Entry }
-import ./times { Micros }
+import ./times { Elapsed, Micros }
 
 // Only the times are kept, and not the samples.
 pub type Survey { pub readonly by_channel: Map<Text, List<Span>> }
@@ -101,7 +101,7 @@ fn stretch_line(channel: Str, stretch: Stretch) -> Text {
   "{extent}  {stretch.last.rate}, {samples}, {stretch.records.with_noun("record", "records")}"
 }
 
-fn line(channel: Str, kind: Str, start: Micros, end: Micros, micros: Int) -> Text {
+fn line(channel: Str, kind: Str, start: Micros, end: Micros, micros: Elapsed) -> Text {
   length = times.seconds_text(micros).pad_start(13)
   "{channel.pad_end(15)}  {kind.pad_end(7)}  {times.time_text(start)}  {times.time_text(end)}  {length}"
 }

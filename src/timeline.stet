@@ -7,13 +7,13 @@ import ./continuity {
 }
 import ./spans { Span, Tolerance, is_early, is_late }
 import ./stretches { Stretch }
-import ./times { Micros }
+import ./times { Elapsed, Micros }
 
 // A gap is time that no stretch covers, and an overlap is time that an earlier one covers already.
 pub type BreakKind = gap | overlap
 
 // The times are rounded down to a microsecond, and the length is rounded up, so it's never 0.
-pub data Break { kind: BreakKind, start: Micros, end: Micros, micros: Int }
+pub data Break { kind: BreakKind, start: Micros, end: Micros, micros: Elapsed }
 
 // A stretch, and what's wrong with its start.
 pub data Entry { stretch: Stretch, fault: Break? }
@@ -101,6 +101,7 @@ spec fn has_every_overlap(entries: [Entry], in_order: [Span], tolerance: Toleran
 }
 
 pub fn timeline(spans: [Span], tolerance: Tolerance) -> List<Entry> {
+  claim terminates
   claim if every entry in result { entry.fault is none } {
     continuity.is_complete(spans, tolerance)
   } else {

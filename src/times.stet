@@ -4,6 +4,9 @@ import time
 // Microseconds since the start of 1970 in UTC, within the years 0 to 9999.
 pub type Micros = Int where -62_167_219_200_000_000 <= it <= 253_402_300_799_999_999
 
+// A length of time in microseconds. 2^59 is more than any two times differ by.
+pub type Elapsed = Int where -(1 << 59) <= it <= 1 << 59
+
 pub const micros_per_second = 1_000_000
 
 // The header counts its fractions of a second and its correction in ticks of 0.0001 seconds.
@@ -86,9 +89,7 @@ pub fn time_text(micros: Micros) -> Text {
 }
 
 // Formats a length of time as 1.500000s.
-pub fn seconds_text(micros: Int) -> Text {
-  require micros > Int.min_value()
-
+pub fn seconds_text(micros: Elapsed) -> Text {
   sign = if micros < 0 { "-" } else { "" }
   size = micros.abs()
   "{sign}{size / micros_per_second}.{(size % micros_per_second).zero_pad(6)}s"
