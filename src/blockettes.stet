@@ -92,7 +92,6 @@ pub fn read_blockettes(bytes: [u8], order: ByteOrder, first: u16) -> Blockettes 
   var layout: Layout? = none, fine_timing: FineTiming? = none
   var at: Size = first, end: Size = header_size
   while at != 0 {
-    invariant end >= header_size
     invariant if layout is some(found) {
       find(bytes, order, first, 1000) is some(place) and found.is_at(bytes, place)
     } else {

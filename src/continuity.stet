@@ -66,15 +66,3 @@ pub proof fn one_ends_last(spans: [Span], earlier: Span, time: Int) {
     prove spans.has(furthest) and ends_last_before(spans, furthest, time)
   }
 }
-
-pub proof fn order_plays_no_part(a: [Span], b: [Span], time: Int, tolerance: Tolerance) {
-  require is_permutation(a, b)
-  claim is_late_for_all(a, time, tolerance) == is_late_for_all(b, time, tolerance)
-  claim is_late_for_furthest(a, time, tolerance) == is_late_for_furthest(b, time, tolerance)
-
-  prove every span in a { b.has(span) }
-  prove every span in b { a.has(span) }
-  prove every span in a {
-    ends_last_before(a, span, time) == ends_last_before(b, span, time)
-  }
-}

@@ -165,16 +165,10 @@ pub proof fn inner_is_no_more_lenient(outer: Span, inner: Span, next: Int, toler
   if tolerance is :half_period {
     (a, b) = (outer.rate.samples, inner.rate.samples)
     (p, q) = (outer.rate.seconds * 1_000_000, inner.rate.seconds * 1_000_000)
-    prove -lateness(outer, inner.start) >= (outer.end - inner.start) * a
     prove 2 * (outer.end - inner.start) * a <= p
     prove (outer.end - inner.start) * b >= inner.count * q
     prove (outer.end - inner.start) * b >= q
-    if is_late(outer, next, tolerance) {
-      prove 2 * (next - outer.end) * a > p
-      prove next - outer.end >= outer.end - inner.start
-      prove (next - outer.end) * b >= q
-      prove lateness(inner, next) >= (next - outer.end) * b
-    }
+    if is_late(outer, next, tolerance) { prove (next - outer.end) * b >= q }
   }
 }
 

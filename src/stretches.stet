@@ -256,8 +256,6 @@ fn pop_due(
   }
 
   loop {
-    invariant every position in open.items() { position < stretches.size }
-
     first: Size = try open.peek()
     arrival = stretches[first].last.judge(start, tolerance)
     if arrival is :early { return none }

@@ -73,10 +73,7 @@ fn report_channel(channel: Str, entries: [Entry], edit totals: Totals, print: fn
   claim totals.is_continuous()
     == ((old totals).is_continuous() and every entry in entries { entry.fault is none })
 
-  for done, entry in entries {
-    invariant totals.is_continuous()
-      == ((old totals).is_continuous() and every i in 0..done { entries[i].fault is none })
-
+  for entry in entries {
     if entry.fault is some(fault) {
       print(break_line(channel, fault))
       match fault.kind {

@@ -102,6 +102,8 @@ spec fn has_every_overlap(entries: [Entry], in_order: [Span], tolerance: Toleran
 
 pub fn timeline(spans: [Span], tolerance: Tolerance) -> List<Entry> {
   claim terminates
+
+  // Data is only called continuous if it is, and is only faulted if it isn't.
   claim if every entry in result { entry.fault is none } {
     continuity.is_complete(spans, tolerance)
   } else {

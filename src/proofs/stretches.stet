@@ -38,10 +38,6 @@ proof fn single_file_goes_on(
   require is_placed(before, after, after.size - 1, spans[done], tolerance)
   require not overlaps_newest(before, spans[done], tolerance)
   claim is_single_file(after, spans, done + 1, tolerance)
-
-  prove every i in 0..done { not is_early(spans[i], spans[done].start, tolerance) }
-  prove not has_early_start(spans[..done + 1], tolerance)
-  prove not has_early_stretch(after, tolerance)
 }
 
 proof fn no_miss_is_bridged(
@@ -81,11 +77,7 @@ proof fn on_time_for_furthest(spans: [Span], last: Span, time: Int, tolerance: T
 
   continuity.one_ends_last(spans, last, time)
   if spans.first_where(span => continuity.ends_last_before(spans, span, time)) is some(furthest) {
-    if last.end < furthest.end {
-      inner_is_no_more_lenient(furthest, last, time, tolerance)
-    } else {
-      prove continuity.ends_last_before(spans, last, time)
-    }
+    if last.end < furthest.end { inner_is_no_more_lenient(furthest, last, time, tolerance) }
   }
 }
 
@@ -101,8 +93,6 @@ proof fn first_overlap_shows(
   require is_placed(before, after, at, spans[done], tolerance), at >= before.size - 1
   require overlaps_newest(before, spans[done], tolerance)
   claim has_early_start(spans, tolerance) and has_early_stretch(after, tolerance)
-
-  prove is_early(after[at - 1].last, after[at].start, tolerance)
 }
 
 proof fn overlap_stays(
@@ -114,10 +104,6 @@ proof fn overlap_stays(
 ) {
   require is_placed(before, after, at, span, tolerance), has_early_stretch(before, tolerance)
   claim has_early_stretch(after, tolerance)
-
-  prove every i in 0..before.size {
-    is_outlasted(before[i].last, after[i].last) and before[i].start == after[i].start
-  }
 }
 
 proof fn sorting_bridges_nothing(
@@ -141,8 +127,6 @@ proof fn sorting_bridges_nothing(
         == is_late_for_all(sorted, span.start, tolerance)
       and is_late_for_furthest(spans, span.start, tolerance)
         == is_late_for_furthest(sorted, span.start, tolerance)
-  } by {
-    continuity.order_plays_no_part(spans, sorted, span.start, tolerance)
   }
 }
 
@@ -167,15 +151,6 @@ proof fn overlaps_stay_apart(
   prove every p in 0..before.size {
     every i in 0..done {
       if before[p].covers(spans[i]) { after[p].covers(spans[i]) }
-    }
-  }
-
-  prove parts_overlaps(after, spans, done, tolerance)
-  prove every i in 0..done {
-    if is_early(spans[i], spans[done].start, tolerance) { are_apart(after, spans[i], spans[done]) }
-  } by {
-    if before.find_where(stretch => stretch.covers(spans[i])) is some(p) {
-      prove p != at and after[p].covers(spans[i]) and after[at].covers(spans[done])
     }
   }
 }

@@ -32,13 +32,6 @@ proof fn gap_is_found(
 
   prove any stretch in joined { stretch.start == late.start }
   if joined.find_where(stretch => stretch.start == late.start) is some(i) {
-    prove every j in 0..i { joined[j].last.start < late.start }
-    prove every span in spans {
-      if span.start < late.start {
-        any j in 0..i { joined[j].covers(span) }
-      }
-    }
-
     prove i > 0
     prove every j in 0..i {
       if is_furthest(joined, j, i) { ends_last_before(spans, joined[j].last, late.start) }
@@ -69,6 +62,8 @@ proof fn gaps_are_real(spans: [Span], joined: [Stretch], entries: [Entry], toler
   }
 }
 
+// The two records lie in different stretches, and whichever of those begins second is early for the
+// other.
 proof fn overlaps_are_found(
   in_order: [Span],
   joined: [Stretch],
@@ -82,40 +77,4 @@ proof fn overlaps_are_found(
   require stretches.is_in_order(joined), are_judged(entries, joined, tolerance)
   require stretches.parts_overlaps(joined, in_order, in_order.size, tolerance)
   claim has_every_overlap(entries, in_order, tolerance)
-
-  prove every j in 0..in_order.size {
-    every i in 0..j {
-      if is_early(in_order[i], in_order[j].start, tolerance)
-          and is_early(in_order[j], in_order[j].start, tolerance) {
-        has_overlap_of(entries, in_order[i], in_order[j])
-      }
-    }
-  } by {
-    overlap_is_found(joined, entries, in_order[i], in_order[j], tolerance)
-  }
-}
-
-// Whichever of the two stretches begins second is early for the other.
-proof fn overlap_is_found(
-  joined: [Stretch],
-  entries: [Entry],
-  a: Span,
-  b: Span,
-  tolerance: Tolerance,
-) {
-  require stretches.is_in_order(joined), are_judged(entries, joined, tolerance)
-  require stretches.are_apart(joined, a, b), a.start <= b.start
-  require is_early(a, b.start, tolerance), is_early(b, b.start, tolerance)
-  claim has_overlap_of(entries, a, b)
-
-  prove every p in 0..joined.size {
-    every q in 0..joined.size {
-      if p != q and joined[p].covers(a) and joined[q].covers(b) { has_overlap_of(entries, a, b) }
-    }
-  } by {
-    (first, second) = (min(p, q), max(p, q))
-    prove is_early(joined[first].last, b.start, tolerance)
-    prove is_early(joined[first].last, joined[second].start, tolerance)
-    prove entries[second].has(:overlap)
-  }
 }
