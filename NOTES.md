@@ -9,6 +9,9 @@
   therefore shows as an overlap of one second.
 - **Should blockette 100 set the sample rate?** The spec says to skip other blockettes, so the rate
   is always the fixed header's. A channel whose true rate differs may need a wider tolerance.
+- **Whose tolerance counts when a channel's rate changes?** The spec has one tolerance, but the default
+  differs between rates. For now an early start is judged by every earlier record, so that a slow
+  record can't hide a repeat among fast ones.
 
 ## Rules that must always hold
 1. Big-endian and little-endian copies of a recording give me the same samples and times.
@@ -33,7 +36,7 @@
 - A change of sample rate starts a new stretch, and isn't in itself a gap or an overlap. The default
   tolerance is half the period of the record that sets the expected time.
 - A start is an overlap if it's early for any earlier record, by that record's own tolerance. It's a
-  gap if it's late for the one that ends last, unless it's on time to continue another of its own rate.
+  gap if it's late for the one that ends last, unless it's on time for a slower one that this overlaps.
 - Records that repeat a run of time make a stretch of their own, which is reported as one overlap.
 - Only gaps between a channel's records are reported, and not time before its first or after its last.
 - Times are shown rounded down to a microsecond, and the lengths of gaps and overlaps rounded up. A
