@@ -36,7 +36,7 @@
 - A change of sample rate starts a new stretch, and isn't in itself a gap or an overlap. The default
   tolerance is half the period of the record that sets the expected time.
 - A start is an overlap if it's early for any earlier record, by that record's own tolerance. It's a
-  gap if it's late for the one that ends last, unless it's on time for a slower one that this overlaps.
+  gap if it's late for the one that ends last, unless records overlap and it continues a slower stretch.
 - Records that repeat a run of time make a stretch of their own, which is reported as one overlap.
 - Only gaps between a channel's records are reported, and not time before its first or after its last.
 - Times are shown rounded down to a microsecond, and the lengths of gaps and overlaps rounded up. A
