@@ -40,6 +40,12 @@ test "a record that lost its tail doesn't take the next one for its samples" {
   }
 }
 
+test "short records aren't lost where a cut record's samples should have been" {
+  long = Plan { size_exponent: 10, samples: List.filled(120, i32(1)) }.bytes()
+  expect pieces(long[..256] + good() + good() + good())
+    == [(256, :damaged(:runs_into_next)), (256, none), (256, none), (256, none)]
+}
+
 test "a length that's too large doesn't swallow the records after it" {
   var file = good() + good() + good()
   file[54] = 9
