@@ -50,11 +50,14 @@ pub fn next_piece(window: [u8]) -> Piece {
       and result.size == record.layout.record_size
   }
 
-  // Damage ends at the first sound record, and a sound record is only called damaged if another
-  // starts inside it.
+  // No sound record is lost in damage, whatever its reason.
+  claim if result.finding is :problem(:damaged(_)) {
+    every at in 1..result.size { not has_record_at(window, at) }
+  }
+
+  // A sound record is only called damaged if another starts inside it.
   claim if not has_record_at(window, 0) {
     result.finding is :problem(:damaged(_))
-      and every at in 1..result.size { not has_record_at(window, at) }
   } else if result.finding is :problem(:damaged(_)) {
     has_record_at(window, result.size)
       and records.read_record(window) returns record
