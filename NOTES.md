@@ -45,7 +45,8 @@
 - The chain of blockettes is followed by its offsets, and the header's count of them is ignored.
 - Blank or zero padding between records is reported as damage. Adjacent damage gets one report, with
   its first reason, and so do adjacent records that are unsupported for the same reason.
-- A record is damaged if another starts inside it. Its samples are only searched for one if it's
-  followed by neither a record nor the file's end, so a well-formed file's samples are read as written.
+- A record is damaged if another starts inside it, and reading goes on at the first of those. Samples
+  could spell one by chance, so a lone one among them is let pass if the outer record is followed by
+  a record or the file's end.
 - The format has no checksum, so damage that leaves a well-formed file can't be noticed.
 - A full SEED volume or a miniSEED 3 file is recognized by its first bytes, and none of it is read.

@@ -91,17 +91,18 @@ pub fn next_piece(window: [u8]) -> Piece {
   Piece { size, finding: :record(record) }
 }
 
-// Finds another record inside this one, as there is if this one lost its tail or its length is too
-// large. Samples could spell a header by chance, so they're only searched if what follows is amiss.
+// Finds the first record inside this one, as there is if this one lost its tail or its length is
+// too large.
 fn find_intruder(window: [u8], record: Record) -> Size? {
   size = record.layout.record_size
-  is_followed_well = size == window.size or starts_with_record(window[size..])
-  first = match record.content {
-    :samples(samples) if is_followed_well => samples.offset + samples.bytes.size
-    else => 1
-  }
+  at = try find_record(window, 1, size)
 
-  find_record(window, first, size)
+  // Samples could spell one record by chance, so that's let pass if nothing else is amiss.
+  is_chance = record.content is :samples(samples)
+    and at < samples.offset + samples.bytes.size
+    and (size == window.size or starts_with_record(window[size..]))
+    and find_record(window, at + 1, size) is none
+  if is_chance { none } else { at }
 }
 
 // Returns the first offset from `first` up to `limit` at which a sound record starts.
