@@ -46,6 +46,11 @@ test "short records aren't lost where a cut record's samples should have been" {
     == [(256, :damaged(:runs_into_next)), (256, none), (256, none), (256, none)]
 }
 
+test "a record that just fills a cut one isn't taken for its samples" {
+  full = Plan { size_exponent: 9, samples: List.filled(112, i32(1)) }.bytes()
+  expect pieces(full[..256] + good()) == [(256, :damaged(:runs_into_next)), (256, none)]
+}
+
 test "a length that's too large doesn't swallow the records after it" {
   var file = good() + good() + good()
   file[54] = 9
