@@ -72,3 +72,23 @@ test "a changed byte never costs the records around it" (position: u8, byte: u8,
   expect found is [(256, none), .., (256, none)]
   expect found.sum(piece => piece.0) == 768
 }
+
+type Exponent = u8 where 7 <= it <= 11
+type Exponents = List<Exponent> where 1 <= it.size <= 16
+
+test "a cut record is reported, and costs none of the records after it, whatever their lengths" (
+  exponent: Exponent,
+  count: u16,
+  later: Exponents,
+) {
+  size = 1 << Int(exponent)
+  room = (size - 64) / 4
+  cut = Plan { size_exponent: exponent, samples: List.filled(room - count % room, i32(1)) }.bytes()
+  rest = made_up.file_of(later.map(size_exponent => Plan { size_exponent }))
+  for kept in 64..size by 64 {
+    found = pieces(cut[..kept] + rest)
+    expect found[0] is (lost, some(:damaged(_))) and lost == kept
+    expect found[1..].all(piece => piece.1 is none)
+    expect found[1..].map(piece => piece.0) == later.map(each => 1 << Int(each))
+  }
+}
