@@ -46,7 +46,7 @@
 - Blank or zero padding between records is reported as damage. Adjacent damage gets one report, with
   its first reason, and so do adjacent records that are unsupported for the same reason.
 - A record is damaged if another starts inside it, and reading goes on at the first of those. Samples
-  could spell one by chance, so a lone one among them is let pass if the outer record is followed by
-  a record or the file's end.
+  could spell one by chance, so a lone one among them is let pass, if it doesn't end just where the
+  outer record does, and that is followed by a record or the file's end.
 - The format has no checksum, so damage that leaves a well-formed file can't be noticed.
 - A full SEED volume or a miniSEED 3 file is recognized by its first bytes, and none of it is read.

@@ -97,10 +97,12 @@ fn find_intruder(window: [u8], record: Record) -> Size? {
   size = record.layout.record_size
   at = try find_record(window, 1, size)
 
-  // Samples could spell one record by chance, so that's let pass if nothing else is amiss.
+  // Samples could spell one record by chance, so that's let pass if nothing else is amiss. But if
+  // it ends just where this one does, it has taken the place of a lost tail.
   is_chance = record.content is :samples(samples)
     and at < samples.offset + samples.bytes.size
-    and (size == window.size or starts_with_record(window[size..]))
+    and sound_length(window[at..]) != size - at
+    and (size == window.size or sound_length(window[size..]) is not none)
     and find_record(window, at + 1, size) is none
   if is_chance { none } else { at }
 }
@@ -112,14 +114,15 @@ fn find_record(window: [u8], first: Size, limit: Size) -> Size? {
   claim every at in first..(result else limit) { not has_record_at(window, at) }
 
   for at in first..limit {
-    if starts_with_record(window[at..]) { return at }
+    if sound_length(window[at..]) is not none { return at }
   }
 
   none
 }
 
-// A signature alone isn't enough, since quiet samples often look like one.
-fn starts_with_record(bytes: [u8]) -> Bool {
-  _ = records.read_record(bytes) catch _ { return false }
-  true
+// Returns the length of the sound record that the bytes begin with, if they do. A signature alone
+// isn't enough, since quiet samples often look like one.
+fn sound_length(bytes: [u8]) -> Size? {
+  record = records.read_record(bytes) catch _ { return none }
+  record.layout.record_size
 }
