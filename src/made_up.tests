@@ -18,6 +18,7 @@ pub data Plan {
   is_header_little: Bool = false,
   are_samples_little: Bool = false,
   size_exponent: u8 = 8,
+  first_blockette: Int = 48,  // The samples start 16 bytes later.
 }
 
 fn number(value: Int, width: Int, is_little: Bool) -> List<u8> {
@@ -32,6 +33,7 @@ pub fn Plan.little(self) -> Plan {
 pub fn Plan.bytes(self) -> List<u8> {
   little = @is_header_little
   has_1001 = @extra_micros is not none
+  data_offset = @first_blockette + 16
 
   var out = concat(["000001D DEMO 00{@channel}XX"])
   out += number(@year, 2, little) + number(@day, 2, little)
@@ -41,16 +43,19 @@ pub fn Plan.bytes(self) -> List<u8> {
   }
 
   out.extend([if @is_applied { 2 } else { 0 }, 0, 0, if has_1001 { 2 } else { 1 }])
-  out += number(@correction, 4, little) + number(64, 2, little) + number(48, 2, little)
+  out += number(@correction, 4, little)
+  out += number(data_offset, 2, little) + number(@first_blockette, 2, little)
 
-  out += number(1000, 2, little) + number(if has_1001 { 56 } else { 0 }, 2, little)
+  out.grow_to(@first_blockette, 0)
+  out += number(1000, 2, little)
+    + number(if has_1001 { @first_blockette + 8 } else { 0 }, 2, little)
   out.extend([@encoding, if @are_samples_little { 0 } else { 1 }, @size_exponent, 0])
   if @extra_micros is some(micros) {
     out += number(1001, 2, little) + number(0, 2, little)
     out.extend([100, u8.wrap(micros), 0, 0])
   }
 
-  out.grow_to(64, 0)
+  out.grow_to(data_offset, 0)
   width = if @encoding == 1 { 2 } else { 4 }
   for sample in @samples { out += number(sample, width, @are_samples_little) }
   out.grow_to(1 << Int(@size_exponent), 0)

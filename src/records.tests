@@ -44,6 +44,12 @@ test "every mix of byte orders gives the samples and times that were written" (
   expect decode(plan.bytes()) == List.filled_by(5, i => (start + i * 25_000, samples[i]))
 }
 
+test "both copies are read if the date exists in both orders, wherever the blockettes are" {
+  first_blockette = each(48, 256, 257, 513, 1028, 12_288)
+  plan = Plan { year: 2056, day: 1, first_blockette, size_exponent: 14, samples: [-7] }
+  expect decode(each(plan, plan.little()).bytes()) == [(2_713_953_600_000_000, -7)]
+}
+
 test "a record without samples is empty, whatever its encoding" {
   bytes = Plan { samples: [], encoding: each(0, 3, 11), factor: 0 }.bytes()
   expect read_record(bytes).content is :empty
