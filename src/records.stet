@@ -83,7 +83,8 @@ pub spec fn Record.is_in(self, bytes: [u8]) -> Bool {
 // Reads the record that the bytes begin with.
 pub fn read_record(bytes: [u8]) -> Record fails Damage {
   claim succeeds
-    == (bytes.size >= header_size and manual.is_sound(bytes, header.header_order(bytes)))
+    == (bytes.size >= header_size
+      and (manual.is_sound(bytes, :big) or manual.is_sound(bytes, :little)))
   claim if succeeds {
     result.header_order == header.header_order(bytes)
       and result.is_in(bytes)
