@@ -28,9 +28,8 @@
 - A channel is its network, station, location and channel codes. The quality letter doesn't divide it.
 - In a channel's name, padding is dropped, and any byte but a letter, a digit, `-` or `_` shows as `%XX`.
 - Blockette 1001's microseconds are always added. The flag only speaks for the header's correction.
-- A header's byte order is the one in which its date exists, or if both do, the one that puts its
-  first blockette nearer, but past the header. The samples' order is blockette 1000's, and `list` shows
-  both if they differ.
+- A header's byte order is the one in which the record is sound, or if both are, the one that puts its
+  first blockette nearer. The samples' order is blockette 1000's, and `list` shows both if they differ.
 - A rate multiplier of 0 counts as 1. Samples with a rate factor of 0 are unsupported.
 - A record with no samples is listed, whatever its encoding, and plays no part in stretches.
 - A change of sample rate starts a new stretch, and isn't in itself a gap or an overlap. The default

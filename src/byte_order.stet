@@ -3,6 +3,10 @@
 
 pub type ByteOrder = big | little
 
+pub fn ByteOrder.other(self) -> ByteOrder {
+  if self is :big { :little } else { :big }
+}
+
 // What two or four bytes mean as a number without a sign.
 pub spec fn unsigned(order: ByteOrder, bytes: [u8], at: Int, width: Int) -> Int {
   require width == 2 or width == 4, 0 <= at, at + width <= bytes.size

@@ -2,7 +2,7 @@
 // times. There's no code here.
 import ./blockettes { chain_end, find }
 import ./byte_order { is_reversed, unsigned }
-import ./header { header_order }
+import ./header
 import ./manual
 import ./records { Record, read_record }
 
@@ -74,14 +74,25 @@ pub spec fn are_alike(a: Record, b: Record) -> Bool {
     }
 }
 
+// Whether neither copy also happens to be a sound record in the other's byte order.
+pub spec fn are_unambiguous(big: [u8], little: [u8]) -> Bool {
+  require big.size >= 48, little.size >= 48
+
+  not manual.is_sound(big, :little) and not manual.is_sound(little, :big)
+}
+
 pub proof fn copies_are_alike(big: [u8], little: [u8]) {
-  require are_copies(big, little), header.shows_order(big, :big)
+  require are_copies(big, little)
+  require are_unambiguous(big, little)
+    or (manual.is_sound(big, :big) and header.shows_order(big, :big))
   claim (read_record(big) succeeds) == (read_record(little) succeeds)
   claim if read_record(big) returns a { read_record(little) returns b and are_alike(a, b) }
 
-  prove header_order(big) is :big and header_order(little) is :little
+  prove if header.shows_order(big, :big) { header.shows_order(little, :little) }
 
   copies_mean_the_same(big, little)
+  prove if read_record(big) returns a { a.header_order is :big }
+  prove if read_record(little) returns b { b.header_order is :little }
   prove header.channel_name(big) == header.channel_name(little)
 }
 

@@ -32,15 +32,14 @@ pub fn has_signature(bytes: [u8]) -> Bool {
     and bytes[..6].all(byte => byte is '0'..='9' | ' ' | 0)
 }
 
-// Whether the header can only be in this order: its date exists, and either doesn't in the other
+// Whether the header points to this order: its date exists, and either doesn't in the other
 // order, or the first blockette has a usual offset.
 pub spec fn shows_order(bytes: [u8], order: ByteOrder) -> Bool {
   require bytes.size >= header_size
 
-  other: ByteOrder = if order is :big { :little } else { :big }
   first = unsigned(order, bytes, 46, 2)
   is_usual = header_size <= first and (first < 256 or (first % 4 == 0 and first <= 1024))
-  is_dated(bytes, order) and (is_usual or not is_dated(bytes, other))
+  is_dated(bytes, order) and (is_usual or not is_dated(bytes, order.other()))
 }
 
 spec fn is_dated(bytes: [u8], order: ByteOrder) -> Bool {
@@ -49,10 +48,10 @@ spec fn is_dated(bytes: [u8], order: ByteOrder) -> Bool {
   times.is_date(u16(unsigned(order, bytes, 20, 2)), u16(unsigned(order, bytes, 22, 2)))
 }
 
-// A header doesn't state its own byte order, so it's the one in which the date exists. A few dates,
+// Returns the byte order to try first, which is the one in which the date exists. A few dates,
 // such as 1 January 2056, exist in both. Then it's the one that puts the first blockette nearer,
 // since that usually follows the header at once, and 48 with its bytes swapped is 12,288.
-pub fn header_order(bytes: [u8]) -> ByteOrder {
+pub fn likelier_order(bytes: [u8]) -> ByteOrder {
   require bytes.size >= header_size
   claim every order: ByteOrder {
     if shows_order(bytes, order) { result == order }

@@ -20,7 +20,7 @@ fn little_copy() -> List<u8> {
 test "both byte orders give the same header" {
   (bytes, order) = each((big_copy(), ByteOrder.big), (little_copy(), ByteOrder.little))
   expect has_signature(bytes)
-  expect header_order(bytes) == order
+  expect likelier_order(bytes) == order
   expect channel_name(bytes) == "IU.ANMO.00.BHZ"
   expect read_header(bytes, order) == Header {
     stamp: Stamp { year: 2024, day: 60, hour: 1, minute: 2, second: 3, ticks: 4567 },
@@ -41,7 +41,7 @@ test "the byte order is found on the days that exist in both" {
       big.store_be16(22, day)
       little.store_le16(20, u16(year))
       little.store_le16(22, day)
-      expect header_order(big) == :big and header_order(little) == :little
+      expect likelier_order(big) == :big and likelier_order(little) == :little
     }
   }
 }
@@ -54,7 +54,7 @@ test "on those days, a first blockette isn't taken to lie inside the header" {
     little.store_le16(at, value)
   }
 
-  expect header_order(big) == :big and header_order(little) == :little
+  expect likelier_order(big) == :big and likelier_order(little) == :little
 }
 
 test "no other activity flag says that the correction was applied" {

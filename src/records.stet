@@ -86,9 +86,15 @@ pub fn read_record(bytes: [u8]) -> Record fails Damage {
     == (bytes.size >= header_size
       and (manual.is_sound(bytes, :big) or manual.is_sound(bytes, :little)))
   claim if succeeds {
-    result.header_order == header.header_order(bytes)
+    manual.is_sound(bytes, result.header_order)
       and result.is_in(bytes)
       and result.channel == header.channel_name(bytes)
+  }
+
+  claim every order: ByteOrder {
+    if succeeds and header.shows_order(bytes, order) and manual.is_sound(bytes, order) {
+      result.header_order == order
+    }
   }
 
   claim if succeeds and result.content is :samples(samples) {
@@ -100,7 +106,22 @@ pub fn read_record(bytes: [u8]) -> Record fails Damage {
   if not header.has_signature(bytes) { fail :not_a_record }
   if bytes.size < header_size { fail :cut_short }
 
-  order = header.header_order(bytes)
+  // A header doesn't state its own byte order. If neither works, the likelier says what's wrong.
+  likelier = header.likelier_order(bytes)
+  read_in_order(bytes, likelier) catch damage {
+    read_in_order(bytes, likelier.other()) catch _ { fail damage }
+  }
+}
+
+fn read_in_order(bytes: [u8], order: ByteOrder) -> Record fails Damage {
+  proved require bytes.size >= header_size and manual.has_signature(bytes)
+  claim succeeds == manual.is_sound(bytes, order)
+  claim if succeeds {
+    result.header_order == order
+      and result.is_in(bytes)
+      and result.channel == header.channel_name(bytes)
+  }
+
   fixed = header.read_header(bytes, order)
   stamped = fixed.stamp.micros() else fail :bad_time
   chain = blockettes.read_blockettes(bytes, order, fixed.first_blockette)

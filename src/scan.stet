@@ -1,6 +1,6 @@
 // Divides a file into records and the parts that can't be used, and finds its footing after damage.
 import ./blockettes { max_record_size }
-import ./header { header_order, header_size }
+import ./header { header_size }
 import ./manual
 import ./problems { Problem, Unsupported }
 import ./records { Record }
@@ -32,7 +32,7 @@ spec fn has_record_at(window: [u8], at: Int) -> Bool {
   opaque
   0 <= at
     and at + header_size <= window.size <= 1 << 48
-    and manual.is_sound(window[at..], header_order(window[at..]))
+    and (manual.is_sound(window[at..], :big) or manual.is_sound(window[at..], :little))
 }
 
 // Says what the window begins with, and how many bytes that takes up.
