@@ -24,6 +24,15 @@ test "repeated records make a stretch of their own" {
   expect joined(whole[..] + whole[1..3]) == [(0, 40_000, 4), (10_000, 30_000, 2)]
 }
 
+test "a stretch isn't cut because one at another rate is due at the same time" {
+  expect joined([
+    span(0, 20, hertz: 2),
+    span(10_000, 20, hertz: 2),
+    span(5000, 5),
+    span(10_000, 10),
+  ]) == [(0, 20_000, 2), (5000, 20_000, 2)]
+}
+
 test "a short record within the tolerance doesn't pull the expected time back" {
   expect joined([span(0, 10), span(6000, 1), span(14_000, 10)], :fixed(5s)) == [(0, 24_000, 3)]
 }

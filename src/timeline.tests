@@ -25,6 +25,11 @@ test "a file that's given twice is one overlap" {
   expect breaks(file[..] + file[..]) == [(:overlap, 0, 30_000)]
 }
 
+test "an overlap doesn't run on through records that are shorter than the tolerance" {
+  hour = List.filled_by(3600, second => span(second * 1000, 1))
+  expect breaks(hour + [span(100_000, 10)], :fixed(1s)) == [(:overlap, 101_000, 110_000)]
+}
+
 test "a change of rate doesn't hide a gap, and isn't one" {
   expect breaks([span(0, 10), span(12_000, 4, hertz: 2)]) == [(:gap, 10_000, 12_000)]
   expect breaks([span(0, 10), span(10_000, 2, hertz: 2), span(11_000, 10)], :fixed(2s)) == []
