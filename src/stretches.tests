@@ -40,3 +40,26 @@ test "a short record within the tolerance doesn't pull the expected time back" {
 test "many copies of one record don't take quadratic time" {
   expect join(List.filled(50_000, span(0, 10)), :half_period).size == 50_000
 }
+
+type Seconds = Int where 1 <= it <= 4
+type Slack = Int where 0 <= it <= 3
+type Runs = List<List<Seconds>> where it.size <= 4
+
+test "overlapping runs at different rates are each one stretch" (runs: Runs, slack: Slack?) {
+  tolerance: Tolerance = if slack is some(seconds) { :fixed(seconds * 1s) } else { :half_period }
+  var records = List<Span>(), expected = List<(Int, Int, Int)>()
+  for index, lengths in runs {
+    // Each run begins well inside the first record of those before it.
+    (start, hertz) = (index * 1000, [3, 1, 4, 2][index])
+    records.push(span(start, 10 * hertz, hertz))
+    var end = start + 10_000
+    for seconds in lengths {
+      records.push(span(end, seconds * hertz, hertz))
+      end += seconds * 1000
+    }
+
+    expected.push((start, end, 1 + lengths.size))
+  }
+
+  expect joined(records, tolerance) == expected
+}

@@ -89,6 +89,24 @@ test "with no tolerance, a second that's recorded n times is in n - 1 overlaps" 
   }
 }
 
+test "at one rate and any tolerance, an overlap starts and ends where two records have data" (
+  run: List<Length>,
+  others: List<(Second, Length)>,
+  slack: Slack,
+) {
+  var sketches = others.map(((start, length)) => Sketch { start, length, is_fast: false })
+  for index, length in run {
+    start = Second.of(run[..index].sum(each => Int(each))) else break
+    sketches.push(Sketch { start, length, is_fast: false })
+  }
+
+  for (kind, start, end) in breaks(sketches.map(sketch => sketch.to_span()), :fixed(slack * 1s)) {
+    if kind is :gap { continue }
+    expect sketches.count(sketch => sketch.start <= start / 1000 < sketch.end()) >= 2
+    expect sketches.count(sketch => sketch.start < end / 1000 <= sketch.end()) >= 2
+  }
+}
+
 test "the order of the records makes no difference" (
   sketches: List<Sketch>,
   seed: u32,
