@@ -34,6 +34,9 @@
 - A record with no samples is listed, whatever its encoding, and plays no part in stretches.
 - A change of sample rate starts a new stretch, and isn't in itself a gap or an overlap. The default
   tolerance is half the period of the record that sets the expected time.
+- Of the stretches of its own rate that a record is on time for, it continues the one that ends nearest,
+  or the older if they end together. A stretch is closed once another begins without overlapping it.
+- An overlap is the time that two stretches share, so it takes in their misses within the tolerance.
 - A start is an overlap if it's early for any earlier record, by that record's own tolerance. It's a
   gap if it's late for the one that ends last, unless records overlap and it continues a slower stretch.
 - Records that repeat a run of time make a stretch of their own, which is reported as one overlap.

@@ -38,7 +38,7 @@ pub fn rate_of(factor: i16, multiplier: i16) -> Rate? {
   Rate { samples: samples / common, seconds: seconds / common }
 }
 
-Rate is Ordered
+pub Rate is Ordered
 
 Rate is Shown {
   fn text(self) -> Text {

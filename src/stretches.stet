@@ -4,6 +4,7 @@ part proofs/stretches
 import ./continuity { has_early_start, has_start, is_late_for_all, is_late_for_furthest }
 import ./spans { Span, Tolerance, inner_is_no_more_lenient, is_early, is_late, is_outlasted }
 import ./times { Micros }
+import ./waiting { Waiting }
 
 // Records of one rate, each of which starts on time for the ones before it. `last` is the one that
 // ends last, and so says when the next is expected.
@@ -123,13 +124,9 @@ fn join_sorted(spans: [Span], tolerance: Tolerance) -> List<Stretch> {
   claim result.sum(stretch => stretch.records) == spans.size
   claim result.sum(stretch => stretch.samples) == spans.sum(span => span.count)
 
-  var stretches = List<Stretch>()
-
-  // The positions of the stretches that may still grow, with the one that's due first on top.
-  var open = Heap<Size>()
+  var stretches = List<Stretch>(), waiting = Waiting()
   spec var has_overlap = false
   for done, span in spans {
-    invariant every position in open.items() { position < stretches.size }
     invariant is_in_order(stretches)
     invariant every stretch in stretches {
       every i in done..spans.size { stretch.start <= spans[i].start }
@@ -150,13 +147,11 @@ fn join_sorted(spans: [Span], tolerance: Tolerance) -> List<Stretch> {
     } else {
       is_single_file(stretches, spans, done, tolerance)
         and bridges_no_miss(stretches, spans, tolerance)
-        and open.size == min(done, 1)
-        and if done > 0 { open.items()[0] == stretches.size - 1 }
     }
 
     spec before = stretches
-    position = place(edit stretches, edit open, span, tolerance)
-    open.push(position, (a, b) => is_due_first(stretches, a, b))
+    position = place(edit stretches, edit waiting, span, tolerance)
+    waiting.add(position, stretches[position].last)
 
     proof overlaps_stay_apart(before, stretches, position, spans, done, tolerance)
     proof if has_overlap {
@@ -197,28 +192,21 @@ spec fn is_placed(
     }
 }
 
-// Adds a record to the open stretch that expects it, or else begins a new one with it. Returns that
-// stretch's position, which is no longer in `open`.
+// Adds a record to the stretch that it continues, or else begins a new one with it. Returns that
+// stretch's position, which is no longer in `waiting`.
 fn place(
   edit stretches: List<Stretch>,
-  edit open: Heap<Size>,
+  edit waiting: Waiting,
   span: Span,
   tolerance: Tolerance,
 ) -> Size {
-  proved require every position in open.items() { position < stretches.size }
-  claim every position in open.items() { position < stretches.size }
   claim is_placed(old stretches, stretches, result, span, tolerance)
   claim stretches.sum(each => each.records) == (old stretches).sum(each => each.records) + 1
   claim stretches.sum(each => each.samples)
     == (old stretches).sum(each => each.samples) + span.count
-  claim if (old open).size == 0 { open.size == 0 and result == (old stretches).size }
-  claim if (old open).items() is [only] and only < (old stretches).size {
-    (result == only or result == (old stretches).size)
-      and (open.size == 0 or is_early((old stretches)[only].last, span.start, tolerance))
-  }
+  claim result == (old stretches).size or is_open(old stretches, result, tolerance)
 
-  if pop_due(edit open, stretches, span.start, tolerance) is some(due)
-      and stretches[due].last.rate == span.rate {
+  if take_continued(edit waiting, stretches, span, tolerance) is some(due) {
     stretches[due].add(span)
     return due
   }
@@ -233,41 +221,41 @@ fn Stretch.add(edit self, span: Span) {
   @samples = Size.of(@samples + span.count) else panic("2^40 records wouldn't fit in memory")
 }
 
-// Takes out the open stretch that expects a record at `start`, if there is one. Those that it's too
-// late for are closed, since every record still to come starts later yet.
-fn pop_due(
-  edit open: Heap<Size>,
+// Takes out the stretch that a record continues: of the open ones that have its rate and that it's
+// on time for, the one that ends nearest. Those that are closed, or that it's too late for, are
+// dropped on the way, since every record still to come starts later yet.
+fn take_continued(
+  edit waiting: Waiting,
   stretches: [Stretch],
-  start: Micros,
+  span: Span,
   tolerance: Tolerance,
 ) -> Size? {
-  proved require every position in open.items() { position < stretches.size }
-  claim every position in open.items() { position < stretches.size }
   claim if result is some(due) {
     due < stretches.size
-      and not is_late(stretches[due].last, start, tolerance)
-      and not is_early(stretches[due].last, start, tolerance)
-  }
-
-  claim if (old open).size == 0 { open.size == 0 and result is none }
-  claim if (old open).items() is [only] and only < stretches.size {
-    (result is none or result == only)
-      and (open.size == 0 or is_early(stretches[only].last, start, tolerance))
+      and is_open(stretches, due, tolerance)
+      and stretches[due].last.rate == span.rate
+      and not is_late(stretches[due].last, span.start, tolerance)
+      and not is_early(stretches[due].last, span.start, tolerance)
   }
 
   loop {
-    first: Size = try open.peek()
-    arrival = stretches[first].last.judge(start, tolerance)
-    if arrival is :early { return none }
-    open.pop((a, b) => is_due_first(stretches, a, b))
-    if arrival is :on_time { return first }
+    decreases waiting.size()
+
+    due = try waiting.take_nearest(span)
+    if stretches.get(due)?.last.rate != span.rate { panic("a stretch waits at its own rate") }
+    arrival = stretches[due].last.judge(span.start, tolerance)
+    if arrival is :on_time and is_open(stretches, due, tolerance) { return due }
+    if arrival is :early {
+      waiting.add(due, stretches[due].last)
+      return none
+    }
   }
 }
 
-// Of two stretches that end together, the older one goes on.
-fn is_due_first(stretches: [Stretch], a: Size, b: Size) -> Bool {
-  (some(first), some(second)) = (stretches.get(a), stretches.get(b))
-    else panic("a Heap only compares the positions that it holds")
-  (end_a, end_b) = (first.last, second.last)
-  end_a.ends_before(end_b) or (not end_b.ends_before(end_a) and a < b)
+// A stretch is closed once a later one begins without overlapping it, as after a change of rate.
+fn is_open(stretches: [Stretch], position: Size, tolerance: Tolerance) -> Bool {
+  require position < stretches.size
+
+  newest = stretches.size - 1
+  position == newest or stretches[position].last.judge(stretches[newest].start, tolerance) is :early
 }
