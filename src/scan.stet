@@ -123,6 +123,9 @@ fn find_record(window: [u8], first: Size, limit: Size) -> Size? {
 // Returns the length of the sound record that the bytes begin with, if they do. A signature alone
 // isn't enough, since quiet samples often look like one.
 fn sound_length(bytes: [u8]) -> Size? {
+  // This is asked of every byte, and the quick test saves a call for nearly all of them.
+  if not header.has_signature(bytes) { return none }
+
   record = records.read_record(bytes) catch _ { return none }
   record.layout.record_size
 }
