@@ -92,3 +92,6 @@ test "a cut record is reported, and costs none of the records after it, whatever
     expect found[1..].map(piece => piece.0) == later.map(each => 1 << Int(each))
   }
 }
+
+// A control header's numbers may be padded with zeros or with spaces.
+expect other_format("000001V  10  18 2.408~~~") == :full_seed
