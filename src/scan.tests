@@ -95,3 +95,12 @@ test "a cut record is reported, and costs none of the records after it, whatever
 
 // A control header's numbers may be padded with zeros or with spaces.
 expect other_format("000001V  10  18 2.408~~~") == :full_seed
+
+test "every way to begin a volume is recognized, and nothing like it" {
+  sequence = each("000001", "     1")
+  kind = each("005", "008", "010", "  5", "  8", " 10")
+  expect other_format("{sequence}V {kind}") == :full_seed
+  expect other_format("{sequence}D {kind}") is none
+  expect other_format("      V {kind}") is none
+  expect other_format("{sequence}V    ") is none
+}
