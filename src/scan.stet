@@ -18,14 +18,11 @@ pub fn other_format(file: [u8]) -> Unsupported? {
 
   // A volume begins with a control header: a sequence number, V, and a blockette's type in digits.
   head = try file.slice(0, 11)
-  if head[6..8] == "V ".bytes
-      and head[..6].all(c => c.is_digit())
-      and head[8..].all(c => c.is_digit()) {
-    :full_seed
-  } else {
-    none
-  }
+  is_volume = is_number(head[..6]) and head[6..8] == "V ".bytes and is_number(head[8..])
+  if is_volume { :full_seed } else { none }
 }
+
+fn is_number(field: [u8]) -> Bool { field.trim_chars(" ").parse_digits(10) is not none }
 
 // Whether a sound record starts at this offset, whatever its encoding.
 spec fn has_record_at(window: [u8], at: Int) -> Bool {
