@@ -68,7 +68,9 @@ fn gaps(files: Files, options: GapOptions) -> u8 {
 }
 
 fn main() -> u8 {
-  // Once the command line is accepted, the exit code is 2 or 3 just if a problem was reported.
+  // Once the command line is accepted, the files are read, and the exit code is 2 or 3 just if a
+  // problem was reported.
+  claim after cli.read(_, _, _, _, _) returned _ { inputs.each_record called }
   claim if inputs.each_record called { (result >= 2) == inputs.complain called }
   claim never uses files except [files.read]
   claim never uses programs
