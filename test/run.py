@@ -3,6 +3,7 @@
 import os
 import pathlib
 import random
+import socket
 import subprocess
 
 import made_up
@@ -71,3 +72,14 @@ for name, stdin in (("mixed", None), ("-", bytes(mixed))):
     assert [(int(row.split("@")[1]), int(row.split()[7])) for row in rows[1:]] == records
     assert [line.split(": ")[2] for line in errors] == [
         f"bytes {start} to {start + size - 1}" for start, size in damage]
+
+# A read that fails after whole records isn't taken for the end of the file. Closing a socket with
+# unread data in it makes the other end's read fail.
+ours, theirs = socket.socketpair()
+theirs.sendall(b"unread")
+ours.sendall(made_up.samples()["big.mseed"])
+ours.close()
+failed = subprocess.run([os.environ["PROGRAM"], "gaps", "-"], stdin=theirs, capture_output=True,
+                        timeout=120)
+assert failed.returncode == 2 and failed.stderr.startswith(b"mseed: -: ")
+assert failed.stdout.endswith(b"Some input couldn't be used, and is left out above.\n")
