@@ -11,7 +11,14 @@
   is always the fixed header's. A channel whose true rate differs may need a wider tolerance.
 - **Whose tolerance counts when a channel's rate changes?** The spec has one tolerance, but the default
   differs between rates. For now an early start is judged by every earlier record, so that a slow
-  record can't hide a repeat among fast ones.
+  record can't hide a repeat among fast ones. But where records overlap, a start that continues a
+  slower stretch isn't a gap, even if it's late for a faster record that ends last. It could be one.
+- **Should a repeated record always be an overlap?** The spec goes by the tolerance alone, so a repeat
+  that's no longer than the tolerance isn't one. With `-t 5s`, a file of 5 s records that's given
+  twice is called complete, and its samples are counted twice.
+- **Should any record inside another's samples count as damage?** For now a lone one is let pass, since
+  samples could spell it by chance. So two cut records in a row, whose remains add up to the first
+  one's length, are read as one sound record. Refusing those could refuse a well-formed file too.
 
 ## Rules that must always hold
 1. Big-endian and little-endian copies of a recording give me the same samples and times.
@@ -52,3 +59,6 @@
   outer record does, and that is followed by a record or the file's end.
 - The format has no checksum, so damage that leaves a well-formed file can't be noticed.
 - A full SEED volume or a miniSEED 3 file is recognized by its first bytes, and none of it is read.
+  If one was appended to another file, what isn't a miniSEED 2 record in it is reported as damage.
+- If a read fails partway, that's reported, and the last megabytes before it may not be. Nor is a run of
+  damaged or unsupported bytes that hadn't ended.
