@@ -165,6 +165,8 @@ pub proof fn inner_is_no_more_lenient(outer: Span, inner: Span, next: Int, toler
   if tolerance is :half_period {
     (a, b) = (outer.rate.samples, inner.rate.samples)
     (p, q) = (outer.rate.seconds * 1_000_000, inner.rate.seconds * 1_000_000)
+
+    // The inner record lies in the outer's last half period, and is at least its own period long.
     prove 2 * (outer.end - inner.start) * a <= p
     prove (outer.end - inner.start) * b >= inner.count * q
     prove (outer.end - inner.start) * b >= q

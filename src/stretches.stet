@@ -127,6 +127,7 @@ fn join_sorted(spans: [Span], tolerance: Tolerance) -> List<Stretch> {
   var stretches = List<Stretch>(), waiting = Waiting()
   spec var has_overlap = false
   for done, span in spans {
+    // Each of the claims above holds for the records so far.
     invariant is_in_order(stretches)
     invariant every stretch in stretches {
       every i in done..spans.size { stretch.start <= spans[i].start }
@@ -154,6 +155,8 @@ fn join_sorted(spans: [Span], tolerance: Tolerance) -> List<Stretch> {
     waiting.add(position, stretches[position].last)
 
     proof overlaps_stay_apart(before, stretches, position, spans, done, tolerance)
+
+    // Either there was an overlap already, or this record makes the first, or there's still none.
     proof if has_overlap {
       overlap_stays(before, stretches, position, span, tolerance)
     } else if overlaps_newest(before, span, tolerance) {
