@@ -1,21 +1,6 @@
 # Notes
 
 ## Open questions about the spec
-- **Should records in an unsupported encoding count as data when looking for gaps?** Their headers
-  would allow it. For now they don't, since their samples can't be checked, so a gap may be reported
-  where one of them lies.
-- **Should leap seconds be allowed for?** The spec names no such correction, so the header's leap
-  second flags aren't applied, and second 60 counts as the next minute's first. A leap second
-  therefore shows as an overlap of one second.
-- **Should blockette 100 set the sample rate?** The spec says to skip other blockettes, so the rate
-  is always the fixed header's. A channel whose true rate differs may need a wider tolerance.
-- **Whose tolerance counts when a channel's rate changes?** The spec has one tolerance, but the default
-  differs between rates. For now an early start is judged by every earlier record, so that a slow
-  record can't hide a repeat among fast ones. But where records overlap, a start that continues a
-  slower stretch isn't a gap, even if it's late for a faster record that ends last. It could be one.
-- **Should a repeated record always be an overlap?** The spec goes by the tolerance alone, so a repeat
-  that's no longer than the tolerance isn't one. With `-t 5s`, a file of 5 s records that's given
-  twice is called complete, and its samples are counted twice.
 - **Should any record inside another's samples count as damage?** For now a lone one is let pass, since
   samples could spell it by chance. So two cut records in a row, whose remains add up to the first
   one's length, are read as one sound record. Refusing those could refuse a well-formed file too.
@@ -38,14 +23,15 @@
 - A header's byte order is the one in which the record is sound, or if both are, the one that puts its
   first blockette nearer. The samples' order is blockette 1000's, and `list` shows both if they differ.
 - A rate multiplier of 0 counts as 1. Samples with a rate factor of 0 are unsupported.
+- Second 60 counts as the next minute's first.
 - A record with no samples is listed, whatever its encoding, and plays no part in stretches.
 - A change of sample rate starts a new stretch, and isn't in itself a gap or an overlap. The default
   tolerance is half the period of the record that sets the expected time.
 - Of the stretches of its own rate that a record is on time for, it continues the one that ends nearest,
   or the older if they end together. A stretch is closed once another begins without overlapping it.
 - An overlap is the time that two stretches share, so it takes in their misses within the tolerance.
-- A start is an overlap if it's early for any earlier record, by that record's own tolerance. It's a
-  gap if it's late for the one that ends last, unless records overlap and it continues a slower stretch.
+- When rates change, an early start is judged by every earlier record, each by its own tolerance. A start
+  is a gap if it's late for the one that ends last, unless records overlap and it continues a slower stretch.
 - Records that repeat a run of time make a stretch of their own, which is reported as one overlap.
 - Only gaps between a channel's records are reported, and not time before its first or after its last.
 - Times are shown rounded down to a microsecond, and the lengths of gaps and overlaps rounded up. A

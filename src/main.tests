@@ -83,6 +83,58 @@ test "the user sets the tolerance" with scenarios {
   })
 }
 
+// Returns the rows of a report from `gaps`, with only the times of day.
+fn report_rows(found: CommandResult) -> List<Text> {
+  rows(found.stdout.replace("2024-03-01T", "").replace("2024-03-02T", ""))
+}
+
+test "a gap shows where a record in an unsupported encoding lies" with scenarios {
+  with_tool(() => {
+    write_file("a", file_of([Plan {}, Plan { second: 4, encoding: 11 }, Plan { second: 8 }]))
+    found = run_command("gaps a")
+    expect found.exit_code == 3
+    expect report_rows(found)[1] == "XX.DEMO.00.BHZ gap 12:00:04.000000Z 12:00:08.000000Z 4.000000s"
+  })
+}
+
+test "a leap second shows as an overlap of one second" with scenarios {
+  // The first record's samples are at 23:59:58, 23:59:59, 23:59:60 and midnight.
+  var leaping = Plan { second: 43_198 }.bytes(), next = Plan { day: 62, second: 1 }.bytes()
+  leaping[36] = 0x10  // the flag for a positive leap second
+  next[24] = 0        // the hour
+  with_tool(() => {
+    write_file("a", leaping + next)
+    found = run_command("gaps a")
+    expect found.exit_code == 1
+    expect report_rows(found)[1]
+      == "XX.DEMO.00.BHZ overlap 00:00:01.000000Z 00:00:02.000000Z 1.000000s"
+  })
+}
+
+test "blockette 100 doesn't change the rate" with scenarios {
+  var bytes = Plan { first_blockette: 64 }.bytes()
+  bytes.store_be16(46, 48)
+  bytes[48..56].copy_from([0, 100, 0, 64, 0x40, 0, 0, 0])  // It says 2 Hz, and links to the next.
+  with_tool(() => {
+    write_file("a", bytes)
+    expect report_rows(run_command("gaps a"))[0]
+      == "XX.DEMO.00.BHZ stretch 12:00:00.000000Z 12:00:04.000000Z 4.000000s 1Hz, 4 samples, 1 record"
+  })
+}
+
+test "a repeat that's no longer than the tolerance is counted twice" with scenarios {
+  with_tool(() => {
+    write_file("a", Plan {}.bytes())
+    found = run_command("gaps -t 4s a a")
+    expect found.exit_code == 0
+    expect report_rows(found) == [
+      "XX.DEMO.00.BHZ stretch 12:00:00.000000Z 12:00:04.000000Z 4.000000s 1Hz, 8 samples, 2 records",
+      "1 channel, 1 stretch, 0 gaps, 0 overlaps",
+    ]
+    expect run_command("gaps -t 3999999us a a").exit_code == 1
+  })
+}
+
 test "data is never called complete if part of it couldn't be used" with scenarios {
   with_tool(() => {
     write_file("a", file_of([Plan {}, each(Plan { encoding: 10 }, Plan { day: 0 })]))

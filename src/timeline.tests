@@ -42,6 +42,13 @@ test "a slow record's tolerance doesn't hide an overlap between fast ones" {
   expect breaks([slow, fast, fast]) == [(:overlap, 6000, 7000)]
 }
 
+test "where records overlap, a start that continues a slower stretch isn't a gap" {
+  rate = spans.Rate { samples: 1, seconds: 10 }
+  slow = spans.span_of(0, 1, rate) else panic("it ends in range")
+  next = spans.span_of(12_000_000, 1, rate) else panic("it ends in range")
+  expect breaks([slow, span(1000, 1000, hertz: 100), next]) == [(:overlap, 1000, 11_000)]
+}
+
 test "a miss of under a microsecond has a length" {
   entries = timeline([span(0, 1, hertz: 3000), span(0, 1, hertz: 3000)], :fixed(0s))
   expect entries[1].fault == Break { kind: :overlap, start: 0, end: 333, micros: 334 }
