@@ -160,6 +160,122 @@ test "each run of a problem is reported once, and the rest is read" with scenari
   })
 }
 
+// Returns 4,096 bytes that hold ten seconds at 100 Hz, each sample with the same value.
+fn ten_seconds(second: u16, value: i32) -> List<u8> {
+  Plan { second, factor: 100, size_exponent: 12, samples: List.filled(1000, value) }.bytes()
+}
+
+// Returns the values that `dump` printed.
+fn values(dumped: CommandResult) -> List<Int> {
+  dumped.stdout.lines().map(line => number(line.words().list()[2]))
+}
+
+const inside = "damaged: another record starts inside this one"
+
+test "two cut records that add up to a whole one are damage" with scenarios {
+  (a, b, c) = (ten_seconds(0, 1), ten_seconds(10, 2), ten_seconds(20, 3))
+  with_tool(() => {
+    write_file("a", concat([a, b[..1024], b[..3072], c]))
+    found = run_command("gaps a")
+    expect found.exit_code == 3 and found.stderr == "mseed: a: bytes 4096 to 8191: {inside}\n"
+    expect report_rows(found)[1]
+      == "XX.DEMO.00.BHZ gap 12:00:10.000000Z 12:00:20.000000Z 10.000000s"
+    dumped = run_command("dump a")
+    expect dumped.exit_code == 3 and values(dumped) == List.filled(1000, 1) + List.filled(1000, 3)
+  })
+}
+
+test "a short record in the middle of a cut one is read" with scenarios {
+  (a, b, c) = (ten_seconds(0, 1), ten_seconds(10, 2), ten_seconds(20, 3))
+  short = Plan { channel: "BHE", size_exponent: 9, samples: [7] }.bytes()
+  with_tool(() => {
+    write_file("a", concat([a, b[..1024], short, List.filled(2560, u8(0)), c]))
+    dumped = run_command("dump a")
+    expect dumped.exit_code == 3 and dumped.stdout.contains("XX.DEMO.00.BHE")
+    expect values(dumped) == List.filled(1000, 1) + [7] + List.filled(1000, 3)
+    expect dumped.stderr.lines() == [
+      "mseed: a: bytes 4096 to 5119: {inside}",
+      "mseed: a: bytes 5632 to 8191: damaged: not a miniSEED record",
+    ]
+  })
+}
+
+// Returns a 64 KiB record that's mostly spaces, with four samples at 1 Hz. Its chain ends far in,
+// at byte 32,896, and a copy of that link lies 16 KiB earlier, so that the chain still ends if the
+// record starts again after 16 KiB.
+fn spacious(second: u8, samples: [u8]) -> List<u8> {
+  var bytes = concat([
+    "000001D STA  00BHZXX",
+    [u8(8), 0, 0, 61, 0, 0, second, 0, 0, 0, 0, 4, 0, 1, 0, 1, 0, 0, 0, 2, 0, 0, 0, 0],
+    [u8(0xc2), 0x80, 0, 48, 0x03, 0xe8, 0x80, 0x80, 3, 1, 16, 0],
+  ])
+  bytes.grow_to(65_536, ' ')
+  for at in [16_512, 32_896] {
+    bytes[at..at + 12].copy_from([0, 100, 0, 0, 0, 0, 0, 0, 0, 0, 0, 0])
+  }
+
+  bytes[49_792..49_808].copy_from(samples)
+  bytes
+}
+
+fn restarted() -> List<u8> {
+  cut = spacious(0, [0; 16])
+  concat([cut[..16_384], cut[..49_152]])
+}
+
+test "only the record after a restarted one is read" with scenarios {
+  next = spacious(4, [0, 0, 0, 5, 0, 0, 0, 6, 0, 0, 0, 7, 0, 0, 0, 8])
+  stderr = "mseed: a: bytes 0 to 65535: {inside}\n"
+  with_tool(() => {
+    write_file("a", restarted() + next)
+    expect run_command("gaps a") == CommandResult {
+      exit_code: 3,
+      stderr,
+      stdout: """
+        XX.STA.00.BHZ    stretch  2048-03-01T00:00:04.000000Z  2048-03-01T00:00:08.000000Z      4.000000s  1Hz, 4 samples, 1 record
+        1 channel, 1 stretch, 0 gaps, 0 overlaps
+        Some input couldn't be used, and is left out above.
+
+        """,
+    }
+
+    expect run_command("dump a") == CommandResult {
+      exit_code: 3,
+      stderr,
+      stdout: """
+        XX.STA.00.BHZ 2048-03-01T00:00:04.000000Z 5
+        XX.STA.00.BHZ 2048-03-01T00:00:05.000000Z 6
+        XX.STA.00.BHZ 2048-03-01T00:00:06.000000Z 7
+        XX.STA.00.BHZ 2048-03-01T00:00:07.000000Z 8
+
+        """,
+    }
+  })
+}
+
+test "samples that only look like the start of a header are samples" with scenarios {
+  with_tool(() => {
+    write_file("a", spacious(0, "000001D STA  00B"))
+    expect run_command("dump a") == CommandResult {
+      stdout: """
+        XX.STA.00.BHZ 2048-03-01T00:00:00.000000Z 808464432
+        XX.STA.00.BHZ 2048-03-01T00:00:01.000000Z 808535072
+        XX.STA.00.BHZ 2048-03-01T00:00:02.000000Z 1398030624
+        XX.STA.00.BHZ 2048-03-01T00:00:03.000000Z 540028994
+
+        """,
+    }
+
+    expect run_command("gaps -t 4s a a") == CommandResult {
+      stdout: """
+        XX.STA.00.BHZ    stretch  2048-03-01T00:00:00.000000Z  2048-03-01T00:00:04.000000Z      4.000000s  1Hz, 8 samples, 2 records
+        1 channel, 1 stretch, 0 gaps, 0 overlaps
+
+        """,
+    }
+  })
+}
+
 test "a file that isn't miniSEED 2 is named for what it is" with scenarios {
   var volume = copy "000001V 0100018 2.408~~~~~".bytes
   volume.grow_to(256, ' ')
