@@ -47,10 +47,8 @@ pub fn next_piece(window: [u8]) -> Piece {
       and result.size == record.layout.record_size
   }
 
-  // No sound record is lost in damage, whatever its reason.
-  claim if result.finding is :problem(:damaged(_)) {
-    every at in 1..result.size { not has_record_at(window, at) }
-  }
+  // No sound record is lost, whether in damage or among another record's samples.
+  claim every at in 1..result.size { not has_record_at(window, at) }
 
   // A sound record is only called damaged if another starts inside it.
   claim if not has_record_at(window, 0) {
