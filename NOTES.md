@@ -1,9 +1,7 @@
 # Notes
 
 ## Open questions about the spec
-- **Should any record inside another's samples count as damage?** For now a lone one is let pass, since
-  samples could spell it by chance. So two cut records in a row, whose remains add up to the first
-  one's length, are read as one sound record. Refusing those could refuse a well-formed file too.
+None.
 
 ## Rules that must always hold
 1. Big-endian and little-endian copies of a recording give me the same samples and times.
@@ -40,9 +38,7 @@
 - The chain of blockettes is followed by its offsets, and the header's count of them is ignored.
 - Blank or zero padding between records is reported as damage. Adjacent damage gets one report, with
   its first reason, and so do adjacent records that are unsupported for the same reason.
-- A record is damaged if another starts inside it, and reading goes on at the first of those. Samples
-  could spell one by chance, so a lone one among them is let pass, if it doesn't end just where the
-  outer record does, and that is followed by a record or the file's end.
+- A record is damaged if a sound one starts anywhere inside it, and reading goes on at the first of those.
 - The format has no checksum, so damage that leaves a well-formed file can't be noticed.
 - A full SEED volume or a miniSEED 3 file is recognized by its first bytes, and none of it is read.
   If one was appended to another file, what isn't a miniSEED 2 record in it is reported as damage.

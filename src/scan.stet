@@ -74,32 +74,18 @@ pub fn next_piece(window: [u8]) -> Piece {
     }
   }
 
-  if find_intruder(window, record) is some(at) {
+  // There's another inside this one if it lost its tail, or its length is too large. Samples could
+  // spell one too, but the bytes can't settle that.
+  size = record.layout.record_size
+  if find_record(window, 1, size) is some(at) {
     return Piece { size: at, finding: :problem(:damaged(:runs_into_next)) }
   }
 
-  size = record.layout.record_size
   if record.content is :unsupported(what) {
     return Piece { size, finding: :problem(:unsupported(what)) }
   }
 
   Piece { size, finding: :record(record) }
-}
-
-// Finds the first record inside this one, as there is if this one lost its tail or its length is
-// too large.
-fn find_intruder(window: [u8], record: Record) -> Size? {
-  size = record.layout.record_size
-  at = try find_record(window, 1, size)
-
-  // Samples could spell one record by chance, so that's let pass if nothing else is amiss. But if
-  // it ends just where this one does, it has taken the place of a lost tail.
-  is_chance = record.content is :samples(samples)
-    and at < samples.offset + samples.bytes.size
-    and sound_length(window[at..]) != size - at
-    and (size == window.size or sound_length(window[size..]) is not none)
-    and find_record(window, at + 1, size) is none
-  if is_chance { none } else { at }
 }
 
 // Returns the first offset from `first` up to `limit` at which a sound record starts.
@@ -109,18 +95,18 @@ fn find_record(window: [u8], first: Size, limit: Size) -> Size? {
   claim every at in first..(result else limit) { not has_record_at(window, at) }
 
   for at in first..limit {
-    if sound_length(window[at..]) is not none { return at }
+    if is_record(window[at..]) { return at }
   }
 
   none
 }
 
-// Returns the length of the sound record that the bytes begin with, if they do. A signature alone
-// isn't enough, since quiet samples often look like one.
-fn sound_length(bytes: [u8]) -> Size? {
+// Whether the bytes begin with a sound record. A signature alone isn't enough, since quiet samples
+// often look like one.
+fn is_record(bytes: [u8]) -> Bool {
   // This is asked of every byte, and the quick test saves a call for nearly all of them.
-  if not header.has_signature(bytes) { return none }
+  if not header.has_signature(bytes) { return false }
 
-  record = records.read_record(bytes) catch _ { return none }
-  record.layout.record_size
+  _ = records.read_record(bytes) catch _ { return false }
+  true
 }

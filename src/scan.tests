@@ -57,10 +57,11 @@ test "a length that's too large doesn't swallow the records after it" {
   expect pieces(file) == [(256, :damaged(:runs_into_next)), (256, none), (256, none)]
 }
 
-test "samples that spell a record are still samples" {
+test "a record whose samples spell another is damaged" {
   var file = Plan { size_exponent: 9, samples: List.filled(112, i32(0)) }.bytes() + good()
   file[128..384].copy_from(good())
-  expect pieces(file) == [(512, none), (256, none)]
+  expect pieces(file)
+    == [(128, :damaged(:runs_into_next)), (256, none), (128, :damaged(:not_a_record)), (256, none)]
 }
 
 test "a changed byte never costs the records around it" (position: u8, byte: u8, is_little: Bool) {
