@@ -185,6 +185,18 @@ test "two cut records that add up to a whole one are damage" with scenarios {
   })
 }
 
+test "two cut records at the end of a file are damage" with scenarios {
+  (a, b) = (ten_seconds(0, 1), ten_seconds(10, 2))
+  (kept, last) = each((3072, 8191), (3584, 8703))
+  with_tool(() => {
+    write_file("a", concat([a, b[..1024], b[..kept]]))
+    dumped = run_command("dump a")
+    expect dumped.exit_code == 3 and values(dumped) == List.filled(1000, 1)
+    expect dumped.stderr == "mseed: a: bytes 4096 to {last}: {inside}\n"
+    expect run_command("gaps a").exit_code == 3
+  })
+}
+
 test "a short record in the middle of a cut one is read" with scenarios {
   (a, b, c) = (ten_seconds(0, 1), ten_seconds(10, 2), ten_seconds(20, 3))
   short = Plan { channel: "BHE", size_exponent: 9, samples: [7] }.bytes()
@@ -247,6 +259,31 @@ test "only the record after a restarted one is read" with scenarios {
         XX.STA.00.BHZ 2048-03-01T00:00:05.000000Z 6
         XX.STA.00.BHZ 2048-03-01T00:00:06.000000Z 7
         XX.STA.00.BHZ 2048-03-01T00:00:07.000000Z 8
+
+        """,
+    }
+  })
+}
+
+test "nothing is read if the file ends with a restarted record" with scenarios {
+  stderr = "mseed: a: bytes 0 to 65535: {inside}\n"
+  with_tool(() => {
+    write_file("a", restarted())
+    expect run_command("gaps a") == CommandResult {
+      exit_code: 3,
+      stderr,
+      stdout: """
+        0 channels, 0 stretches, 0 gaps, 0 overlaps
+        Some input couldn't be used, and is left out above.
+
+        """,
+    }
+
+    expect run_command("list a") == CommandResult {
+      exit_code: 3,
+      stderr,
+      stdout: """
+        CHANNEL          Q  START                        SAMPLES  RATE     ENCODING  ORDER   BYTES  CORRECTION           MICROS  CLOCK  PLACE
 
         """,
     }
