@@ -92,6 +92,23 @@ pub spec fn sample(bytes: [u8], order: ByteOrder, index: Int) -> Int? {
 pub spec fn is_sound(bytes: [u8], order: ByteOrder) -> Bool {
   require bytes.size >= 48
 
+  has_sound_head(bytes, order) and is_within(bytes, order, bytes.size)
+}
+
+// Whether blockette 1000 gives the record a length of at most `room`.
+pub spec fn is_within(bytes: [u8], order: ByteOrder, room: Int) -> Bool {
+  require bytes.size >= 48
+
+  find(bytes, order, first_blockette(bytes, order), 1000) is some(at)
+    and bytes[at + 6] <= 20
+    and (1 << Int(bytes[at + 6])) <= room
+}
+
+// Whether the bytes begin with a record's head, which is its fixed header and its whole chain of
+// blockettes, and that has nothing impossible in it. The rest of the record needn't be there.
+pub spec fn has_sound_head(bytes: [u8], order: ByteOrder) -> Bool {
+  require bytes.size >= 48
+
   first = first_blockette(bytes, order)
   has_signature(bytes)
     and stamp(bytes, order).exists()
@@ -100,7 +117,6 @@ pub spec fn is_sound(bytes: [u8], order: ByteOrder) -> Bool {
     and is_in_range(start(bytes, order))
     and chain_end(bytes, order, first, 48) is some(end)
     and find(bytes, order, first, 1000) is some(at)
-    and (1 << Int(bytes[at + 6])) <= bytes.size
     and do_samples_fit(bytes, order, end, 1 << Int(bytes[at + 6]))
 }
 

@@ -32,6 +32,14 @@ spec fn has_record_at(window: [u8], at: Int) -> Bool {
     and (manual.is_sound(window[at..], :big) or manual.is_sound(window[at..], :little))
 }
 
+// Whether a record starts at this offset that's sound, or would be if the window went on.
+spec fn has_head_at(window: [u8], at: Int) -> Bool {
+  opaque
+  0 <= at
+    and at + header_size <= window.size <= 1 << 48
+    and (manual.has_sound_head(window[at..], :big) or manual.has_sound_head(window[at..], :little))
+}
+
 // Says what the window begins with, and how many bytes that takes up.
 pub fn next_piece(window: [u8]) -> Piece {
   require not window.is_empty()
@@ -49,6 +57,11 @@ pub fn next_piece(window: [u8]) -> Piece {
 
   // No sound record is lost, whether in damage or among another record's samples.
   claim every at in 1..result.size { not has_record_at(window, at) }
+
+  // Nor is the head of one that's cut short taken for a record's samples.
+  claim if result.finding is not :problem(:damaged(_)) {
+    every at in 1..result.size { not has_head_at(window, at) }
+  }
 
   // A sound record is only called damaged if another starts inside it.
   claim if not has_record_at(window, 0) {

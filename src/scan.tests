@@ -94,6 +94,42 @@ test "a cut record is reported, and costs none of the records after it, whatever
   }
 }
 
+// A record that's full of samples, of which the file has only a part if it's cut.
+data Written { exponent: Exponent, is_little: Bool, is_steim: Bool, cut: u16? }
+type Writes = List<Written> where it.size <= 8
+
+fn Written.bytes(self) -> List<u8> {
+  size = 1 << Int(@exponent)
+  plan = Plan {
+    size_exponent: @exponent,
+    encoding: if @is_steim { 11 } else { 3 },
+    samples: List.filled((size - 64) / 4, i32(1)),
+  }
+
+  var bytes = if @is_little { plan.little().bytes() } else { plan.bytes() }
+
+  // Cuts fall on multiples of 64, so that the remains often add up to a record's length.
+  if @cut is some(cut) { bytes.truncate(64 + 64 * (cut % (size / 64 - 1))) }
+  bytes
+}
+
+test "just the records that were written whole are found, however many were cut" (writes: Writes) {
+  var file = List<u8>(), whole = List<(Int, Int)>()
+  for written in writes {
+    bytes = written.bytes()
+    if written.cut is none { whole.push((file.size, bytes.size)) }
+    file += bytes
+  }
+
+  var found = List<(Int, Int)>(), at = 0
+  for (size, problem) in pieces(file) {
+    if problem is not some(:damaged(_)) { found.push((at, size)) }
+    at += size
+  }
+
+  expect found == whole
+}
+
 // A control header's numbers may be padded with zeros or with spaces.
 expect other_format("000001V  10  18 2.408~~~") == :full_seed
 
