@@ -38,7 +38,9 @@ None.
 - The chain of blockettes is followed by its offsets, and the header's count of them is ignored.
 - Blank or zero padding between records is reported as damage. Adjacent damage gets one report, with
   its first reason, and so do adjacent records that are unsupported for the same reason.
-- A record is damaged if a sound one starts anywhere inside it, and reading goes on at the first of those.
+- A record is damaged if another starts anywhere inside it, and reading goes on at the first sound one.
+  One that the file's end cuts short counts too, if its fixed header and its chain of blockettes are
+  there, and it would be sound if the file went on. Of a skipped blockette, only the type and link count.
 - The format has no checksum, so damage that leaves a well-formed file can't be noticed.
 - A full SEED volume or a miniSEED 3 file is recognized by its first bytes, and none of it is read.
   If one was appended to another file, what isn't a miniSEED 2 record in it is reported as damage.

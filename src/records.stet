@@ -1,5 +1,5 @@
 // A whole data record: its header, its blockettes and its samples.
-import ./blockettes { FineTiming, Layout }
+import ./blockettes { Blockettes, FineTiming, Layout, max_record_size }
 import ./byte_order { ByteOrder, is_reversed, signed }
 import ./header { Header, header_size }
 import ./manual
@@ -122,13 +122,7 @@ fn read_in_order(bytes: [u8], order: ByteOrder) -> Record fails Damage {
       and result.channel == header.channel_name(bytes)
   }
 
-  fixed = header.read_header(bytes, order)
-  stamped = fixed.stamp.micros() else fail :bad_time
-  chain = blockettes.read_blockettes(bytes, order, fixed.first_blockette)
-  if chain.layout.record_size > bytes.size { fail :cut_short }
-
-  extra_micros = chain.fine_timing?.extra_micros else 0
-  start = times.corrected_start(stamped, fixed.correction, extra_micros) else fail :bad_time
+  Head { fixed, chain, start, promise } = read_head(bytes, order, room: bytes.size)
   Record {
     channel: header.channel_name(bytes),
     quality: bytes[6],
@@ -137,28 +131,73 @@ fn read_in_order(bytes: [u8], order: ByteOrder) -> Record fails Damage {
     start,
     correction: fixed.correction,
     fine_timing: chain.fine_timing,
-    content: read_content(bytes[..chain.layout.record_size], fixed, chain, start),
+    content: match promise {
+      :empty => :empty
+      :unsupported(what) => :unsupported(what)
+      :samples(span, encoding) => :samples(Samples {
+        span,
+        encoding,
+        order: chain.layout.sample_order,
+        offset: fixed.data_offset,
+        bytes: bytes[fixed.data_offset..][..span.count * encoding.width],
+      })
+    },
   }
 }
 
-fn read_content(record: [u8], fixed: Header, chain: blockettes.Blockettes, start: Micros) -> Content
-    fails Damage {
+// Whether the bytes begin with a record that's sound, or would be if they went on. Its fixed header
+// and its chain of blockettes have to be there.
+pub inline fn has_head(bytes: [u8]) -> Bool {
+  claim result
+    == (bytes.size >= header_size
+      and (manual.has_sound_head(bytes, :big) or manual.has_sound_head(bytes, :little)))
+
+  // This is asked of every byte, and the quick test saves a call for nearly all of them.
+  if not header.has_signature(bytes) or bytes.size < header_size { return false }
+  has_head_in_order(bytes, :big) or has_head_in_order(bytes, :little)
+}
+
+fn has_head_in_order(bytes: [u8], order: ByteOrder) -> Bool {
+  proved require bytes.size >= header_size and manual.has_signature(bytes)
+  claim result == manual.has_sound_head(bytes, order)
+
+  _ = read_head(bytes, order, room: max_record_size) catch _ { return false }
+  true
+}
+
+// What a record's fixed header and blockettes say. Nothing else in a record can be checked.
+data Head { fixed: Header, chain: Blockettes, start: Micros, promise: Promise }
+
+// The content that a head announces.
+type Promise = samples(Span, Encoding) | empty | unsupported(Unsupported)
+
+// A record that's longer than `room` is cut short.
+fn read_head(bytes: [u8], order: ByteOrder, room: Size) -> Head fails Damage {
+  proved require bytes.size >= header_size and manual.has_signature(bytes)
+  claim succeeds == (manual.has_sound_head(bytes, order) and manual.is_within(bytes, order, room))
+
+  fixed = header.read_header(bytes, order)
+  stamped = fixed.stamp.micros() else fail :bad_time
+  chain = blockettes.read_blockettes(bytes, order, fixed.first_blockette)
+  if chain.layout.record_size > room { fail :cut_short }
+
+  extra_micros = chain.fine_timing?.extra_micros else 0
+  start = times.corrected_start(stamped, fixed.correction, extra_micros) else fail :bad_time
+  Head { fixed, chain, start, promise: promise_of(fixed, chain, start) }
+}
+
+fn promise_of(fixed: Header, chain: Blockettes, start: Micros) -> Promise fails Damage {
   count = SampleCount.of(fixed.sample_count) else return :empty
   code = chain.layout.encoding
   encoding = encoding_of(code) else return :unsupported(:encoding(code))
 
   first = Int(fixed.data_offset)
-  if first < chain.end { fail :samples_dont_fit }
-  bytes = record.slice(first, first + count * encoding.width) else fail :samples_dont_fit
+  if first < chain.end or first + count * encoding.width > chain.layout.record_size {
+    fail :samples_dont_fit
+  }
 
   rate = spans.rate_of(fixed.rate_factor, fixed.rate_multiplier)
     else return :unsupported(:no_sample_rate)
   span = spans.span_of(start, count, rate) else fail :ends_too_late
-  :samples(Samples {
-    span,
-    encoding,
-    order: chain.layout.sample_order,
-    offset: fixed.data_offset,
-    bytes,
-  })
+  :samples(span, encoding)
 }

@@ -55,19 +55,16 @@ pub fn next_piece(window: [u8]) -> Piece {
       and result.size == record.layout.record_size
   }
 
-  // No sound record is lost, whether in damage or among another record's samples.
-  claim every at in 1..result.size { not has_record_at(window, at) }
-
-  // Nor is the head of one that's cut short taken for a record's samples.
-  claim if result.finding is not :problem(:damaged(_)) {
-    every at in 1..result.size { not has_head_at(window, at) }
+  // No other record is lost in damage or taken for samples, whether it's whole or cut short.
+  claim every at in 1..result.size {
+    not has_head_at(window, at) and not has_record_at(window, at)
   }
 
   // A sound record is only called damaged if another starts inside it.
   claim if not has_record_at(window, 0) {
     result.finding is :problem(:damaged(_))
   } else if result.finding is :problem(:damaged(_)) {
-    has_record_at(window, result.size)
+    has_head_at(window, result.size)
       and records.read_record(window) returns record
       and result.size < record.layout.record_size
   }
@@ -82,7 +79,7 @@ pub fn next_piece(window: [u8]) -> Piece {
     // A damaged record's length can't be trusted, so the next record may start at any byte.
     limit = min(window.size, max_record_size)
     return Piece {
-      size: find_record(window, 1, limit) else limit,
+      size: find_head(window, 1, limit) else limit,
       finding: :problem(:damaged(damage)),
     }
   }
@@ -90,7 +87,7 @@ pub fn next_piece(window: [u8]) -> Piece {
   // There's another inside this one if it lost its tail, or its length is too large. Samples could
   // spell one too, but the bytes can't settle that.
   size = record.layout.record_size
-  if find_record(window, 1, size) is some(at) {
+  if find_head(window, 1, size) is some(at) {
     return Piece { size: at, finding: :problem(:damaged(:runs_into_next)) }
   }
 
@@ -101,25 +98,18 @@ pub fn next_piece(window: [u8]) -> Piece {
   Piece { size, finding: :record(record) }
 }
 
-// Returns the first offset from `first` up to `limit` at which a sound record starts.
-fn find_record(window: [u8], first: Size, limit: Size) -> Size? {
+// Returns the first offset from `first` up to `limit` at which a record starts, even one that's cut
+// short. A signature alone isn't enough, since quiet samples often look like one.
+fn find_head(window: [u8], first: Size, limit: Size) -> Size? {
   require limit <= window.size
-  claim if result is some(at) { first <= at < limit and has_record_at(window, at) }
-  claim every at in first..(result else limit) { not has_record_at(window, at) }
+  claim if result is some(at) { first <= at < limit and has_head_at(window, at) }
+  claim every at in first..(result else limit) {
+    not has_head_at(window, at) and not has_record_at(window, at)
+  }
 
   for at in first..limit {
-    if is_record(window[at..]) { return at }
+    if records.has_head(window[at..]) { return at }
   }
 
   none
-}
-
-// Whether the bytes begin with a sound record. A signature alone isn't enough, since quiet samples
-// often look like one.
-fn is_record(bytes: [u8]) -> Bool {
-  // This is asked of every byte, and the quick test saves a call for nearly all of them.
-  if not header.has_signature(bytes) { return false }
-
-  _ = records.read_record(bytes) catch _ { return false }
-  true
 }

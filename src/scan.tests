@@ -64,6 +64,34 @@ test "a record whose samples spell another is damaged" {
     == [(128, :damaged(:runs_into_next)), (256, none), (128, :damaged(:not_a_record)), (256, none)]
 }
 
+test "a record that the file's end cuts short counts once its chain of blockettes is there" {
+  plan = Plan { extra_micros: 3, encoding: each(3, 11), size_exponent: each(8, 20) }
+  inner = each(plan, plan.little()).bytes()
+  for kept in 1..=128 {
+    found = pieces(good()[..256 - kept] + inner[..kept])
+    if kept < 64 {
+      expect found == [(256, none)]
+    } else {
+      expect found == [(256 - kept, :damaged(:runs_into_next)), (kept, :damaged(:cut_short))]
+    }
+  }
+}
+
+test "a record counts if only its first byte is inside another" {
+  expect pieces(good()[..255] + good()[..56])
+    == [(255, :damaged(:runs_into_next)), (56, :damaged(:cut_short))]
+}
+
+test "a cut record that couldn't be sound is still samples, and alone it's still cut short" {
+  inner = each(
+    Plan { year: 0, day: 1, correction: -2_000_000_000 },
+    Plan { samples: List.filled(49, i32(1)) },
+    Plan { year: 9990, factor: -32_768, multiplier: -32_768 },
+  ).bytes()
+  expect pieces(good()[..128] + inner[..128]) == [(256, none)]
+  expect pieces(inner[..128]) == [(128, :damaged(:cut_short))]
+}
+
 test "a changed byte never costs the records around it" (position: u8, byte: u8, is_little: Bool) {
   plan = Plan { extra_micros: 3 }
   var middle = if is_little { plan.little().bytes() } else { plan.bytes() }
