@@ -79,13 +79,17 @@ fn read_records(edit input: io.Reader, name: Str, visit: fn(Record, Place)) -> R
     if succeeds and io.holds(old input.name, contents) { is_accounted_to(contents.size) }
   }
 
-  // A record is the one that the file has at that place.
+  // A record is the one that the file has at that place. It was judged with the next 2 MiB in view,
+  // or all the rest, which takes in any record that starts inside it.
   claim before account_for(start, _, finding, _, _) {
     if finding is :record(record) {
       last scan.next_piece(window) returned _
         and record.is_in(window)
         and every contents: List<u8> {
-          if io.holds(old input.name, contents) { appears_at(contents, window, start) }
+          if io.holds(old input.name, contents) {
+            appears_at(contents, window, start)
+              and (window.size >= 2 << 20 or start + window.size == contents.size)
+          }
         }
     }
   }

@@ -5,7 +5,8 @@ import ./manual
 import ./problems { Problem, Unsupported }
 import ./records { Record }
 
-// `next_piece` has to see this many bytes, or all that are left: a record, and the one after it.
+// `next_piece` has to see this many bytes, or all that are left: a record, and any that starts
+// inside it.
 pub const lookahead = 2 * max_record_size
 
 pub type Finding = record(Record) | problem(Problem)
@@ -33,7 +34,7 @@ spec fn has_record_at(window: [u8], at: Int) -> Bool {
 }
 
 // Whether a record starts at this offset that's sound, or would be if the window went on.
-spec fn has_head_at(window: [u8], at: Int) -> Bool {
+pub spec fn has_head_at(window: [u8], at: Int) -> Bool {
   opaque
   0 <= at
     and at + header_size <= window.size <= 1 << 48

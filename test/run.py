@@ -73,6 +73,18 @@ for name, stdin in (("mixed", None), ("-", bytes(mixed))):
     assert [line.split(": ")[2] for line in errors] == [
         f"bytes {start} to {start + size - 1}" for start, size in damage]
 
+# The longest records, each cut at its last byte, and then a head that the file's end cuts short.
+cut = largest[:-1]
+cuts = largest + 5 * cut + largest + cut + largest[:64]
+write("cuts", cuts)
+for name, stdin in (("cuts", None), ("-", cuts)):
+    rows, errors = run("list", name, code=3, stdin=stdin)
+    second = len(largest) + 5 * len(cut)
+    assert [int(row.split("@")[1]) for row in rows[1:]] == [0, second]
+    assert errors == [
+        f"mseed: {name}: bytes {start} to {end - 1}: damaged: another record starts inside this one"
+        for start, end in ((len(largest), second), (second + len(largest), len(cuts)))]
+
 # A read that fails after whole records isn't taken for the end of the file. Closing a socket with
 # unread data in it makes the other end's read fail.
 ours, theirs = socket.socketpair()
