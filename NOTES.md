@@ -1,7 +1,10 @@
 # Notes
 
 ## Open questions about the spec
-None.
+- **If one byte order's copy is refused for what its samples spell, should the other be refused too?**
+  Rule 1 would have the copies agree, but rule 8 has the other one found, and rule 7 doesn't let the first
+  be read, since its bytes are those of a cut record. For now the first is reported as damaged and the
+  other is read. Neither gives wrong samples or times.
 
 ## Rules that must always hold
 1. Big-endian and little-endian copies of a recording give me the same samples and times.
@@ -13,6 +16,9 @@ None.
 5. Nothing is dropped silently. What can't be read is reported as damaged or unsupported, and my data
    is then never called complete.
 6. No file, however damaged, crashes or hangs the command, and no file is ever changed.
+7. When a cut record is followed by another's header and blockettes, none of its samples reach me, and my
+   data isn't called complete.
+8. Every sound record with no other inside it is still found, whatever was cut before it.
 
 ## Other rules
 - A channel is its network, station, location and channel codes. The quality letter doesn't divide it.
@@ -38,9 +44,7 @@ None.
 - The chain of blockettes is followed by its offsets, and the header's count of them is ignored.
 - Blank or zero padding between records is reported as damage. Adjacent damage gets one report, with
   its first reason, and so do adjacent records that are unsupported for the same reason.
-- A record is damaged if another starts anywhere inside it, and reading goes on at the first sound one.
-  One that the file's end cuts short counts too, if its fixed header and its chain of blockettes are
-  there, and it would be sound if the file went on. Of a skipped blockette, only the type and link count.
+- A cut record's chain of blockettes is there if each one's type and link are, and all of 1000 and 1001.
 - The format has no checksum, so damage that leaves a well-formed file can't be noticed.
 - A full SEED volume or a miniSEED 3 file is recognized by its first bytes, and none of it is read.
   If one was appended to another file, what isn't a miniSEED 2 record in it is reported as damage.

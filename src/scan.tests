@@ -64,6 +64,17 @@ test "a record whose samples spell another is damaged" {
     == [(128, :damaged(:runs_into_next)), (256, none), (128, :damaged(:not_a_record)), (256, none)]
 }
 
+test "the same samples in the other byte order spell nothing, and are read" {
+  inner = good()
+  plan = Plan {
+    size_exponent: 9,
+    samples: List.filled_by(64, i => i32.wrap(inner.load_be32(4 * i))),
+  }
+
+  expect pieces(plan.bytes())[0] == (64, :damaged(:runs_into_next))
+  expect pieces(plan.little().bytes()) == [(512, none)]
+}
+
 test "a record that the file's end cuts short counts once its chain of blockettes is there" {
   plan = Plan { extra_micros: 3, encoding: each(3, 11), size_exponent: each(8, 20) }
   inner = each(plan, plan.little()).bytes()
