@@ -1,24 +1,30 @@
 # Notes
 
 ## Open questions about the spec
-- **If one byte order's copy is refused for what its samples spell, should the other be refused too?**
-  Rule 1 would have the copies agree, but rule 8 has the other one found, and rule 7 doesn't let the first
-  be read, since its bytes are those of a cut record. For now the first is reported as damaged and the
-  other is read. Neither gives wrong samples or times.
+- **Should `coverage` follow `gaps` where a repeated record changes what `gaps` reports?** That can happen
+  when rates are mixed and overlap, under the default tolerance. Rule 10 comes first, so `coverage` shows
+  the gaps that `gaps` would report if each record were given once.
+- **Should a pattern that matches nothing fail `coverage --min 0`?** For now it's a channel like any
+  other, and 0% isn't below 0, so the exit code is 0.
 
 ## Rules that must always hold
-1. Big-endian and little-endian copies of a recording give me the same samples and times.
+1. Big-endian and little-endian copies of a recording give me the same samples and times. A copy that's
+   refused for what its samples spell doesn't make the other byte order's copy refused.
 2. The header's time correction counts once: it's added if its flag says that it hasn't been
    applied, and never otherwise.
 3. I'm told of a gap or an overlap just when a corrected start misses the expected time by more than
    my tolerance, and a reported gap never has data in it.
 4. The order of my files, and of the records in them, doesn't change the stretches, gaps or overlaps.
 5. Nothing is dropped silently. What can't be read is reported as damaged or unsupported, and my data
-   is then never called complete.
+   is then never called complete. Only the sound records of channels that I didn't choose are passed over.
 6. No file, however damaged, crashes or hangs the command, and no file is ever changed.
 7. When a cut record is followed by another's header and blockettes, none of its samples reach me, and my
    data isn't called complete.
 8. Every sound record with no other inside it is still found, whatever was cut before it.
+9. A channel's covered and missing time add up to the window, missing time never has data in it, and I
+   only see 100.000% when nothing is missing.
+10. Neither repeated records nor the order of my files changes a channel's coverage.
+11. Choosing channels never hides damage, or changes the answer for a chosen channel.
 
 ## Other rules
 - A channel is its network, station, location and channel codes. The quality letter doesn't divide it.
@@ -27,7 +33,8 @@
 - A header's byte order is the one in which the record is sound, or if both are, the one that puts its
   first blockette nearer. The samples' order is blockette 1000's, and `list` shows both if they differ.
 - A rate multiplier of 0 counts as 1. Samples with a rate factor of 0 are unsupported.
-- Second 60 counts as the next minute's first.
+- In a header, second 60 counts as the next minute's first. `--from` and `--to` refuse it, as they do hour
+  24, and a `Z` after a date alone.
 - A record with no samples is listed, whatever its encoding, and plays no part in stretches.
 - A change of sample rate starts a new stretch, and isn't in itself a gap or an overlap. The default
   tolerance is half the period of the record that sets the expected time.
@@ -37,9 +44,16 @@
 - When rates change, an early start is judged by every earlier record, each by its own tolerance. A start
   is a gap if it's late for the one that ends last, unless records overlap and it continues a slower stretch.
 - Records that repeat a run of time make a stretch of their own, which is reported as one overlap.
-- Only gaps between a channel's records are reported, and not time before its first or after its last.
-- Times are shown rounded down to a microsecond, and the lengths of gaps and overlaps rounded up. A
+- `gaps` only reports gaps between a channel's records, and not time before its first or after its last.
+- Times are shown rounded down to a microsecond, and `gaps` rounds the lengths of gaps and overlaps up. A
   tolerance is a whole number of microseconds.
+- For `coverage`, a record's time runs to its exact end, one period after its last sample. Even a fraction
+  of a microsecond puts it inside the window, or breaks a tie for the furthest end.
+- Records of a channel that have the same start, rate and number of samples are repeats for `coverage`,
+  whatever their samples are.
+- In a pattern, only `?` and `*` are special, and a name's `%XX` is three characters.
+- A pattern that matches nothing is named once, however often it's given. It doesn't make `gaps` say that
+  some input couldn't be used.
 - A record is 64 bytes to 1 MiB long, and its times lie in the years 0 to 9999. Any other is damaged.
 - The chain of blockettes is followed by its offsets, and the header's count of them is ignored.
 - Blank or zero padding between records is reported as damage. Adjacent damage gets one report, with
