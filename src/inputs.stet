@@ -3,6 +3,7 @@ import cli
 import io
 import printf
 import system
+import ./channels { Pattern, is_chosen }
 import ./problems { Problem, Skipped }
 import ./records { Record }
 import ./scan { Finding }
@@ -13,16 +14,33 @@ pub type Reading = whole | partial | failed
 // Where a record is.
 pub data Place { file: Str, offset: Size }
 
-// Passes every sound record to `visit`, in the order of the files. A bad file doesn't stop the
-// rest.
-pub fn each_record(files: [cli.FileOrDash], visit: fn(Record, Place)) -> Reading {
+// What's done with a range of a file.
+type Fate = used(Record) | passed_over | reported(Problem)
+
+// A file is divided before the patterns are looked at, so they can't change what's found in it.
+fn fate_of(take finding: Finding, patterns: [Pattern]) -> Fate {
+  match take finding {
+    :record(record) if is_chosen(record.channel, patterns) => :used(record)
+    :unsupported(channel, what) if is_chosen(channel, patterns) => :reported(:unsupported(what))
+    :record(_) | :unsupported(_, _) => :passed_over
+    :damaged(damage) => :reported(:damaged(damage))
+  }
+}
+
+// Passes every sound record of the chosen channels to `visit`, in the order of the files. A bad
+// file doesn't stop the rest.
+pub fn each_record(
+  files: [cli.FileOrDash],
+  patterns: [Pattern],
+  visit: fn(Record, Place),
+) -> Reading {
   claim (result is :whole) == not complain called
   claim if result is :whole { read_records.calls.size == files.size }
 
   var worst = Reading.whole
   for file in files {
     name = printf.replace_control_chars(file.text())
-    reading = read_file(io.reader_or_stdin(file.path()), name, visit) catch e {
+    reading = read_file(io.reader_or_stdin(file.path()), name, patterns, visit) catch e {
       complain(name, "{e.reason}")
       Reading.failed
     }
@@ -33,7 +51,12 @@ pub fn each_record(files: [cli.FileOrDash], visit: fn(Record, Place)) -> Reading
   worst
 }
 
-fn read_file(take input: io.Reader, name: Str, visit: fn(Record, Place)) -> Reading {
+fn read_file(
+  take input: io.Reader,
+  name: Str,
+  patterns: [Pattern],
+  visit: fn(Record, Place),
+) -> Reading {
   proved require input.position() == 0 and input.end == system.no_limit
   claim if succeeds { (result is :whole) == not complain called }
   claim if succeeds and result is :whole {
@@ -52,7 +75,7 @@ fn read_file(take input: io.Reader, name: Str, visit: fn(Record, Place)) -> Read
     return :partial
   }
 
-  read_records(edit input, name, visit)
+  read_records(edit input, name, patterns, visit)
 }
 
 // Whether the bytes before this offset, and no others, have been accounted for.
@@ -64,15 +87,20 @@ spec fn is_accounted_to(offset: Int) -> Bool {
   }
 }
 
-fn read_records(edit input: io.Reader, name: Str, visit: fn(Record, Place)) -> Reading {
+fn read_records(
+  edit input: io.Reader,
+  name: Str,
+  patterns: [Pattern],
+  visit: fn(Record, Place),
+) -> Reading {
   proved require input.position() == 0 and input.end == system.no_limit
   claim never uses files except [files.read]
 
   // Each range begins where the one before it ended, and the last ends where the file does.
-  claim before account_for(start, end, finding, _, _) {
+  claim before account_for(start, end, fate, _, _) {
     is_accounted_to(start)
       and start < end
-      and if finding is :record(record) { end == start + record.layout.record_size }
+      and if fate is :used(record) { end == start + record.layout.record_size }
   }
 
   claim every contents: List<u8> {
@@ -81,8 +109,8 @@ fn read_records(edit input: io.Reader, name: Str, visit: fn(Record, Place)) -> R
 
   // A record is the one that the file has at that place. It was judged with the next 2 MiB in view,
   // or all the rest, which takes in any record that starts inside it.
-  claim before account_for(start, _, finding, _, _) {
-    if finding is :record(record) {
+  claim before account_for(start, _, fate, _, _) {
+    if fate is :used(record) {
       last scan.next_piece(window) returned _
         and record.is_in(window)
         and every contents: List<u8> {
@@ -118,12 +146,13 @@ fn read_records(edit input: io.Reader, name: Str, visit: fn(Record, Place)) -> R
     start = input.position()
     piece = scan.next_piece(input.buffered())
     size = piece.size
-    match piece.finding {
-      :record(_) => {
+    fate = fate_of(take piece.finding, patterns)
+    match fate {
+      :used(_) | :passed_over => {
         report_skipped(run.take(), name, visit)
-        account_for(start, start + size, piece.finding, name, visit)
+        account_for(start, start + size, fate, name, visit)
       }
-      :problem(problem) => {
+      :reported(problem) => {
         reading = :partial
         if edit run is some(skipped) and skipped.absorbs(problem) {
           skipped.end = start + size
@@ -143,16 +172,17 @@ fn read_records(edit input: io.Reader, name: Str, visit: fn(Record, Place)) -> R
 
 fn report_skipped(run: Skipped?, name: Str, visit: fn(Record, Place)) {
   if run is some(skipped) {
-    account_for(skipped.start, skipped.end, :problem(skipped.problem), name, visit)
+    account_for(skipped.start, skipped.end, :reported(skipped.problem), name, visit)
   }
 }
 
-// Passes on the record in the bytes from `start` up to `end`, or reports their problem. Every range
-// of a file comes through here, so that a claim can say that none is left out.
-fn account_for(start: Size, end: Size, finding: Finding, name: Str, visit: fn(Record, Place)) {
-  match finding {
-    :record(record) => visit(record, Place { file: name, offset: start })
-    :problem(problem) => complain(name, "bytes {start} to {end - 1}: {problem}")
+// Deals with the bytes from `start` up to `end`. Every range of a file comes through here, so that
+// a claim can say that none is left out.
+fn account_for(start: Size, end: Size, fate: Fate, name: Str, visit: fn(Record, Place)) {
+  match fate {
+    :used(record) => visit(record, Place { file: name, offset: start })
+    :passed_over => {}
+    :reported(problem) => complain(name, "bytes {start} to {end - 1}: {problem}")
   }
 }
 

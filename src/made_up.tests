@@ -3,10 +3,13 @@ import ./spans
 
 // By default, a record has four samples at 1 Hz, and starts at 2024-03-01T12:00:00Z.
 pub data Plan {
+  station: Text = "DEMO ",
+  location: Text = "00",
   channel: Text = "BHZ",
   year: u16 = 2024,
   day: u16 = 61,
-  second: u16 = 0,  // after noon
+  hour: u8 = 12,
+  second: u16 = 0,  // after that hour
   ticks: u16 = 0,
   factor: i16 = 1,
   multiplier: i16 = 1,
@@ -35,9 +38,9 @@ pub fn Plan.bytes(self) -> List<u8> {
   has_1001 = @extra_micros is not none
   data_offset = @first_blockette + 16
 
-  var out = concat(["000001D DEMO 00{@channel}XX"])
+  var out = concat(["000001D {@station}{@location}{@channel}XX"])
   out += number(@year, 2, little) + number(@day, 2, little)
-  out.extend([u8(12 + @second / 3600), u8(@second / 60 % 60), u8(@second % 60), 0])
+  out.extend([u8(@hour + @second / 3600), u8(@second / 60 % 60), u8(@second % 60), 0])
   for field in [Int(@ticks), @samples.size, @factor, @multiplier] {
     out += number(field, 2, little)
   }

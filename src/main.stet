@@ -2,12 +2,18 @@
 must only panic explicitly
 
 import cli
+import ./channels { Pattern }
 import ./inputs { Reading }
 import ./listing
 import ./spans { Allowance, Tolerance }
 import ./survey { Survey }
 
 // Inspects miniSEED 2.4 files with uncompressed 16-bit or 32-bit integer samples.
+data Arguments {
+  patterns: List<Pattern>,  // only use the channels that match, as in '*.BH?' (default: all)
+  command: Command,
+}
+
 type Command =
   | list(files: Files)              // list the records
   | dump(files: Files)              // print each sample's channel, time and value
@@ -17,7 +23,7 @@ data GapOptions {
   tolerance: Allowance?,  // how far a start may miss, as in 5ms (default: half a sample period)
 }
 
-Command is cli.Cli
+Arguments is cli.Cli { patterns as "-c --channel PATTERN", command as "COMMAND" }
 GapOptions is cli.Cli { tolerance as "-t --tolerance TIME" }
 
 type Files = List<cli.FileOrDash> where it.size > 0
@@ -30,14 +36,18 @@ table exit_code(reading: Reading, is_continuous: Bool) -> u8 {
   :whole   | true  => 0
 }
 
-fn list(files: Files) -> u8 {
+fn list(files: Files, patterns: [Pattern]) -> u8 {
   Console.print(listing.heading())
-  reading = inputs.each_record(files, (record, place) => Console.print(listing.row(record, place)))
+  reading = inputs.each_record(
+    files,
+    patterns,
+    (record, place) => Console.print(listing.row(record, place)),
+  )
   exit_code(reading, is_continuous: true)
 }
 
-fn dump(files: Files) -> u8 {
-  reading = inputs.each_record(files, (record, _) => {
+fn dump(files: Files, patterns: [Pattern]) -> u8 {
+  reading = inputs.each_record(files, patterns, (record, _) => {
     if record.content is :samples(samples) {
       Console.print(listing.sample_lines(record.channel, samples))
     }
@@ -46,7 +56,7 @@ fn dump(files: Files) -> u8 {
   exit_code(reading, is_continuous: true)
 }
 
-fn gaps(files: Files, options: GapOptions) -> u8 {
+fn gaps(files: Files, patterns: [Pattern], options: GapOptions) -> u8 {
   // The exit code follows from the survey, which is made with the user's tolerance.
   claim any Survey.report(_, used, _) returned totals {
     (if options.tolerance is some(given) { used == :fixed(given) } else { used is :half_period })
@@ -56,7 +66,7 @@ fn gaps(files: Files, options: GapOptions) -> u8 {
 
   tolerance: Tolerance = if options.tolerance is some(given) { :fixed(given) } else { :half_period }
   var survey = Survey()
-  reading = inputs.each_record(files, (record, _) => survey.add(record))
+  reading = inputs.each_record(files, patterns, (record, _) => survey.add(record))
 
   totals = survey.report(tolerance, line => Console.print(line))
   Console.print("{totals}")
@@ -75,10 +85,11 @@ fn main() -> u8 {
   claim never uses files except [files.read]
   claim never uses programs
 
-  command = cli.read<Command>("mseed") catch e { return cli.report(e) }
-  match command {
-    :list(files) => list(files)
-    :dump(files) => dump(files)
-    :gaps(files, options) => gaps(files, options)
+  arguments = cli.read<Arguments>("mseed") catch e { return cli.report(e) }
+  patterns = arguments.patterns
+  match arguments.command {
+    :list(files) => list(files, patterns)
+    :dump(files) => dump(files, patterns)
+    :gaps(files, options) => gaps(files, patterns, options)
   }
 }

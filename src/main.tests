@@ -346,6 +346,71 @@ test "a command and a file are needed" with scenarios {
   })
 }
 
+// The ticket's station: BHN has a gap, BHZ starts 0.8 s after midnight, and LOG is text.
+fn station() -> List<u8> {
+  file_of([
+    Plan { ..at_midnight("00", "BHN", 20), second: 49, correction: 10_000 },
+    Plan { ..at_midnight("  ", "LOG", 1), encoding: 0, factor: 0, multiplier: 0 },
+    Plan { ..at_midnight("00", "BHZ", 100), ticks: 8000 },
+    at_midnight("00", "BHN", 30),
+  ])
+}
+
+fn at_midnight(location: Str, channel: Str, count: Size) -> Plan {
+  samples = List.filled(count, i32(7))
+  Plan { station: "STA  ", location, channel, year: 2048, hour: 0, samples, size_exponent: 9 }
+}
+
+test "other channels are passed over without a word, even unsupported ones" with scenarios {
+  with_tool(() => {
+    write_file("station", station())
+    expect run_command("gaps -c '*Z' station") == CommandResult {
+      stdout: """
+        XX.STA.00.BHZ    stretch  2048-03-01T00:00:00.800000Z  2048-03-01T00:01:40.800000Z    100.000000s  1Hz, 100 samples, 1 record
+        1 channel, 1 stretch, 0 gaps, 0 overlaps
+
+        """,
+    }
+
+    listed = run_command("list station --channel '*N'")
+    expect listed.exit_code == 0 and listed.stderr == ""
+    expect listed.stdout.lines() is [_, a, b] and a.ends_with("@0") and b.ends_with("@1536")
+
+    dumped = run_command("dump -c '*N' -c XX.STA.00.BHZ -c '*.BH?' station")
+    expect dumped.exit_code == 0 and dumped.stderr == "" and dumped.stdout.lines().size == 150
+  })
+}
+
+test "any damage is reported, and a chosen channel's unsupported records" with scenarios {
+  (other, steim) = (Plan { channel: "BHE" }, Plan { encoding: 11 })
+  with_tool(() => {
+    write_file("a", concat([
+      file_of([steim, Plan { ..other, encoding: 11 }, steim]),
+      file_of([Plan { ..other, day: 0 }, other]),
+      other.bytes()[..128],
+      Plan {}.bytes(),
+    ]))
+    write_file("b", concat(["MS", [u8(3), 0, 0]]))
+    found = run_command("{each("list", "dump", "gaps")} -c '*Z' a b")
+    expect found.exit_code == 3 and not found.stdout.contains("BHE")
+    expect found.stderr.lines() == [
+      "mseed: a: bytes 0 to 255: unsupported: sample encoding 11 (Steim-2)",
+      "mseed: a: bytes 512 to 767: unsupported: sample encoding 11 (Steim-2)",
+      "mseed: a: bytes 768 to 1023: damaged: the start time is impossible",
+      "mseed: a: bytes 1280 to 1407: {inside}",
+      "mseed: b: unsupported: miniSEED 3",
+    ]
+  })
+}
+
+test "a pattern can't be empty" with scenarios {
+  with_tool(() => {
+    write_file("a", Plan {}.bytes())
+    found = run_command("{each("list", "dump", "gaps")} -c '*' {each("-c ''", "--channel=")} a")
+    expect found.exit_code == 2 and found.stdout == "" and found.stderr.contains("can't be empty")
+  })
+}
+
 // What a generated file is made of.
 type Part =
   | sound(is_little: Bool, is_long: Bool)

@@ -2,14 +2,15 @@
 import ./blockettes { max_record_size }
 import ./header { header_size }
 import ./manual
-import ./problems { Problem, Unsupported }
+import ./problems { Damage, Unsupported }
 import ./records { Record }
 
 // `next_piece` has to see this many bytes, or all that are left: a record, and any that starts
 // inside it.
 pub const lookahead = 2 * max_record_size
 
-pub type Finding = record(Record) | problem(Problem)
+// Damage has no channel, since none of its bytes can be trusted.
+pub type Finding = record(Record) | unsupported(channel: Text, what: Unsupported) | damaged(Damage)
 
 pub data Piece { size: Size, finding: Finding }
 
@@ -52,6 +53,7 @@ pub fn next_piece(window: [u8]) -> Piece {
   claim if result.finding is :record(record) {
     has_record_at(window, 0)
       and record.is_in(window)
+      and record.channel == header.channel_name(window)
       and record.content is not :unsupported(_)
       and result.size == record.layout.record_size
   }
@@ -63,15 +65,16 @@ pub fn next_piece(window: [u8]) -> Piece {
 
   // A sound record is only called damaged if another starts inside it.
   claim if not has_record_at(window, 0) {
-    result.finding is :problem(:damaged(_))
-  } else if result.finding is :problem(:damaged(_)) {
+    result.finding is :damaged(_)
+  } else if result.finding is :damaged(_) {
     has_head_at(window, result.size)
       and records.read_record(window) returns record
       and result.size < record.layout.record_size
   }
 
-  claim if result.finding is :problem(:unsupported(_)) {
+  claim if result.finding is :unsupported(channel, _) {
     records.read_record(window) returns record
+      and channel == header.channel_name(window)
       and record.content is :unsupported(_)
       and result.size == record.layout.record_size
   }
@@ -79,21 +82,18 @@ pub fn next_piece(window: [u8]) -> Piece {
   record = records.read_record(window) catch damage {
     // A damaged record's length can't be trusted, so the next record may start at any byte.
     limit = min(window.size, max_record_size)
-    return Piece {
-      size: find_head(window, 1, limit) else limit,
-      finding: :problem(:damaged(damage)),
-    }
+    return Piece { size: find_head(window, 1, limit) else limit, finding: :damaged(damage) }
   }
 
   // There's another inside this one if it lost its tail, or its length is too large. Samples could
   // spell one too, but the bytes can't settle that.
   size = record.layout.record_size
   if find_head(window, 1, size) is some(at) {
-    return Piece { size: at, finding: :problem(:damaged(:runs_into_next)) }
+    return Piece { size: at, finding: :damaged(:runs_into_next) }
   }
 
   if record.content is :unsupported(what) {
-    return Piece { size, finding: :problem(:unsupported(what)) }
+    return Piece { size, finding: :unsupported(record.channel, what) }
   }
 
   Piece { size, finding: :record(record) }

@@ -1,12 +1,19 @@
 import tasks
 import ./made_up { Plan }
+import ./problems { Problem }
 
 // Returns each piece's size, and its problem if it has one.
 fn pieces(file: [u8]) -> List<(Int, Problem?)> {
   var found = List<(Int, Problem?)>(), at = 0
   while at < file.size {
     piece = next_piece(file[at..])
-    found.push((piece.size, if piece.finding is :problem(problem) { problem } else { none }))
+    problem: Problem? = match piece.finding {
+      :record(_) => none
+      :unsupported(_, what) => :unsupported(what)
+      :damaged(damage) => :damaged(damage)
+    }
+
+    found.push((piece.size, problem))
     at += piece.size
   }
 
