@@ -1,7 +1,7 @@
 import random
 
 fn chooses(patterns: [Str], channel: Str) -> Bool {
-  is_chosen(channel, patterns.map(text => Pattern.of(cli.AnyText(text)) else panic("it's empty")))
+  is_chosen(channel, patterns.map(text => Pattern(text)))
 }
 
 const name = "XX.STA..BHZ"

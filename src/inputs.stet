@@ -11,6 +11,9 @@ import ./scan { Finding }
 // How well the input could be read, from best to worst.
 pub type Reading = whole | partial | failed
 
+// `unmatched` has each pattern, once, that matched no channel with usable samples.
+pub data Outcome { reading: Reading, unmatched: List<Pattern> }
+
 // Where a record is.
 pub data Place { file: Str, offset: Size }
 
@@ -33,14 +36,20 @@ pub fn each_record(
   files: [cli.FileOrDash],
   patterns: [Pattern],
   visit: fn(Record, Place),
-) -> Reading {
-  claim (result is :whole) == not complain called
-  claim if result is :whole { read_records.calls.size == files.size }
+) -> Outcome {
+  claim (result.reading is :whole) == not complain called
+  claim if result.reading is :whole { read_records.calls.size == files.size }
 
-  var worst = Reading.whole
+  var worst = Reading.whole, unmatched = Set.of(patterns).keys()
   for file in files {
     name = printf.replace_control_chars(file.text())
-    reading = read_file(io.reader_or_stdin(file.path()), name, patterns, visit) catch e {
+    reading = read_file(io.reader_or_stdin(file.path()), name, patterns, (record, place) => {
+      if record.content is :samples(_) {
+        unmatched.retain(pattern => not channels.matches(pattern, record.channel))
+      }
+
+      visit(record, place)
+    }) catch e {
       complain(name, "{e.reason}")
       Reading.failed
     }
@@ -48,7 +57,16 @@ pub fn each_record(
     if Int(reading) > Int(worst) { worst = reading }
   }
 
-  worst
+  Outcome { reading: worst, unmatched }
+}
+
+// Names the unmatched patterns, and returns the reading, which isn't whole if there are any.
+pub fn Outcome.report_unmatched(self) -> Reading {
+  for pattern in @unmatched {
+    complain(channels.printable(pattern), "no channel with usable samples matches this pattern")
+  }
+
+  if @reading is :whole and not @unmatched.is_empty() { :partial } else { @reading }
 }
 
 fn read_file(

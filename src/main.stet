@@ -2,7 +2,7 @@
 must only panic explicitly
 
 import cli
-import ./channels { Pattern }
+import ./channels { Pattern, Patterns }
 import ./inputs { Reading }
 import ./listing
 import ./spans { Allowance, Tolerance }
@@ -10,7 +10,7 @@ import ./survey { Survey }
 
 // Inspects miniSEED 2.4 files with uncompressed 16-bit or 32-bit integer samples.
 data Arguments {
-  patterns: List<Pattern>,  // only use the channels that match, as in '*.BH?' (default: all)
+  patterns: Patterns,  // only use the channels that match, as in '*.BH?' (default: all)
   command: Command,
 }
 
@@ -38,22 +38,22 @@ table exit_code(reading: Reading, is_continuous: Bool) -> u8 {
 
 fn list(files: Files, patterns: [Pattern]) -> u8 {
   Console.print(listing.heading())
-  reading = inputs.each_record(
+  outcome = inputs.each_record(
     files,
     patterns,
     (record, place) => Console.print(listing.row(record, place)),
   )
-  exit_code(reading, is_continuous: true)
+  exit_code(outcome.report_unmatched(), is_continuous: true)
 }
 
 fn dump(files: Files, patterns: [Pattern]) -> u8 {
-  reading = inputs.each_record(files, patterns, (record, _) => {
+  outcome = inputs.each_record(files, patterns, (record, _) => {
     if record.content is :samples(samples) {
       Console.print(listing.sample_lines(record.channel, samples))
     }
   })
 
-  exit_code(reading, is_continuous: true)
+  exit_code(outcome.report_unmatched(), is_continuous: true)
 }
 
 fn gaps(files: Files, patterns: [Pattern], options: GapOptions) -> u8 {
@@ -66,15 +66,15 @@ fn gaps(files: Files, patterns: [Pattern], options: GapOptions) -> u8 {
 
   tolerance: Tolerance = if options.tolerance is some(given) { :fixed(given) } else { :half_period }
   var survey = Survey()
-  reading = inputs.each_record(files, patterns, (record, _) => survey.add(record))
+  outcome = inputs.each_record(files, patterns, (record, _) => survey.add(record))
 
   totals = survey.report(tolerance, line => Console.print(line))
   Console.print("{totals}")
-  if reading is not :whole {
+  if outcome.reading is not :whole {
     Console.print("Some input couldn't be used, and is left out above.")
   }
 
-  exit_code(reading, totals.is_continuous())
+  exit_code(outcome.report_unmatched(), totals.is_continuous())
 }
 
 fn main() -> u8 {

@@ -403,6 +403,37 @@ test "any damage is reported, and a chosen channel's unsupported records" with s
   })
 }
 
+const no_match = "no channel with usable samples matches this pattern"
+
+test "a pattern that matches nothing is named once, and the rest is answered" with scenarios {
+  command = each("list", "dump", "gaps")
+  with_tool(() => {
+    write_file("station", station())
+    expect run_command("dump -c BHZ station")
+      == CommandResult { exit_code: 3, stderr: "mseed: BHZ: {no_match}\n" }
+
+    // The second pattern that matches BHZ counts as matched too.
+    expect run_command("{command} -c BHZ -c '*Z' -c '-*' -c BHZ -c '*HZ' station")
+      == CommandResult {
+        exit_code: 3,
+        stdout: run_command("{command} -c '*Z' station").stdout,
+        stderr: "mseed: BHZ: {no_match}\nmseed: -*: {no_match}\n",
+      }
+
+    expect run_command("{command} -c BHZ station absent").exit_code == 2
+  })
+}
+
+test "only usable samples count as a match, in whichever file they are" with scenarios {
+  with_tool(() => {
+    write_file("a", each(Plan { samples: [] }, Plan { encoding: 11 }, Plan { day: 0 }).bytes())
+    write_file("b", Plan {}.bytes())
+    listed = run_command("list -c '*Z' a")
+    expect listed.exit_code == 3 and listed.stderr.ends_with("mseed: *Z: {no_match}\n")
+    expect not run_command("list -c '*Z' {each("a b", "b a")}").stderr.contains(no_match)
+  })
+}
+
 test "a pattern can't be empty" with scenarios {
   with_tool(() => {
     write_file("a", Plan {}.bytes())
