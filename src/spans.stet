@@ -93,6 +93,14 @@ pub fn Span.ends_before(self, other: Span) -> Bool {
   @end_fraction * other.rate.samples < other.end_fraction * @rate.samples
 }
 
+pub fn Span.ends_after(self, time: Micros) -> Bool {
+  @end > time or (@end == time and @end_fraction > 0)
+}
+
+pub fn Span.is_faster_than(self, other: Span) -> Bool {
+  @rate.samples * other.rate.seconds > other.rate.samples * @rate.seconds
+}
+
 // How far a record's start may miss the expected time without it being a gap or an overlap.
 pub type Tolerance = half_period | fixed(Allowance)
 
@@ -194,4 +202,12 @@ pub fn Span.judge(self, next: Micros, tolerance: Tolerance) -> Arrival {
   }
 
   if miss > allowed { :late } else if miss < -allowed { :early } else { :on_time }
+}
+
+// Whether the span starts more than the tolerance after `time`, and at least a period after it, so
+// that there was room for another sample.
+pub fn Span.starts_late(self, time: Micros, tolerance: Tolerance) -> Bool {
+  wait = @start - time
+  if tolerance is :fixed(allowance) and wait <= allowance.micros() { return false }
+  i128(wait) * @rate.samples >= i128(@rate.seconds) * micros_per_second
 }
