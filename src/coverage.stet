@@ -1,15 +1,32 @@
 // Finds the time in a window that one channel's records leave missing.
+import ./amounts { Percent }
 import ./spans { Span, Tolerance }
 import ./timeline { Entry }
-import ./times { Micros }
+import ./times { Elapsed, Micros }
 
 // The time from `start` up to `end`, which it excludes.
 pub data Interval { start: Micros, end: Micros } where start < end
 
 pub fn Interval.micros(self) -> Int { @end - @start }
 
+// `share` is the covered part of the window, rounded down.
+pub data Coverage { missing: List<Interval>, covered: Elapsed, share: Percent }
+
+pub fn measure(spans: [Span], window: Interval, tolerance: Tolerance) -> Coverage {
+  pieces = missing(spans, window, tolerance)
+  covered = covered_micros(pieces, window)
+  thousandths = Int(i128(covered) * amounts.everything.thousandths / window.micros())
+  Coverage { missing: pieces, covered, share: Percent { thousandths } }
+}
+
+fn covered_micros(pieces: [Interval], window: Interval) -> Elapsed {
+  var covered = window.micros()
+  for piece in pieces { covered -= piece.micros() }
+  covered
+}
+
 // Returns the missing pieces in time order, with their times rounded down to a microsecond.
-pub fn missing(spans: [Span], window: Interval, tolerance: Tolerance) -> List<Interval> {
+fn missing(spans: [Span], window: Interval, tolerance: Tolerance) -> List<Interval> {
   counted = counted_in(spans, window)
   if counted.is_empty() { return [window] }
 

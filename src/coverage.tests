@@ -65,6 +65,14 @@ test "a repeat doesn't make a gap, even where it would in a timeline" {
   expect holes(once, 0, 22_000) == [] and holes(twice, 0, 22_000) == []
 }
 
+test "the share is rounded down, so a missing microsecond keeps even centuries under 100%" {
+  long = spans.span_of(0, 100, spans.Rate { samples: 1, seconds: 1 << 30 })
+    else panic("the span ends in range")
+  (extra, share) = each((0, "100.000"), (1, "99.999"))
+  found = measure([long], Interval { start: 0, end: long.end + extra }, :fixed(0s))
+  expect found.covered == long.end and "{found.share}" == share
+}
+
 // The model follows the ticket's words, in units that make every half period whole. The rates are
 // so high that a time often lies just at a tolerance's edge, and ends often tie.
 const units_per_micro = 42

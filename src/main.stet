@@ -2,7 +2,10 @@
 must only panic explicitly
 
 import cli
+import ./amounts { Percent, Time }
+import ./availability { Demand }
 import ./channels { Pattern, Patterns }
+import ./coverage { Interval }
 import ./inputs { Reading }
 import ./listing
 import ./spans { Allowance, Tolerance }
@@ -15,21 +18,36 @@ data Arguments {
 }
 
 type Command =
-  | list(files: Files)              // list the records
-  | dump(files: Files)              // print each sample's channel, time and value
-  | gaps(files: Files, GapOptions)  // show each channel's stretches, gaps and overlaps
+  | list(files: Files)                       // list the records
+  | dump(files: Files)                       // print each sample's channel, time and value
+  | gaps(files: Files, GapOptions)           // show each channel's stretches, gaps and overlaps
+  | coverage(files: Files, CoverageOptions)  // show how much of a window each channel covers
 
 data GapOptions {
   tolerance: Allowance?,  // how far a start may miss, as in 5ms (default: half a sample period)
 }
 
+data CoverageOptions {
+  start: Time,  // when the window begins, in UTC, as in 2024-03-01 or 2024-03-01T12:00:00
+  end: Time,  // when it ends, which it doesn't include
+  minimum: Percent = amounts.everything,  // the least that a channel has to cover
+  tolerance: Allowance?,  // how far a start may miss, as in 5ms (default: half a sample period)
+} where start.micros < end.micros, "--to must be later than --from"
+
 Arguments is cli.Cli { patterns as "-c --channel PATTERN", command as "COMMAND" }
 GapOptions is cli.Cli { tolerance as "-t --tolerance TIME" }
+
+CoverageOptions is cli.Cli {
+  start as "--from TIME",
+  end as "--to TIME",
+  minimum as "--min PERCENT",
+  tolerance as "-t --tolerance TIME"
+}
 
 type Files = List<cli.FileOrDash> where it.size > 0
 
 // A problem with the input comes first, since the gaps may only be its result.
-table exit_code(reading: Reading, is_continuous: Bool) -> u8 {
+table exit_code(reading: Reading, is_complete: Bool) -> u8 {
   :failed  | _     => 2
   :partial | _     => 3
   :whole   | false => 1
@@ -43,7 +61,7 @@ fn list(files: Files, patterns: [Pattern]) -> u8 {
     patterns,
     (record, place) => Console.print(listing.row(record, place)),
   )
-  exit_code(outcome.report_unmatched(), is_continuous: true)
+  exit_code(outcome.report_unmatched(), is_complete: true)
 }
 
 fn dump(files: Files, patterns: [Pattern]) -> u8 {
@@ -53,7 +71,7 @@ fn dump(files: Files, patterns: [Pattern]) -> u8 {
     }
   })
 
-  exit_code(outcome.report_unmatched(), is_continuous: true)
+  exit_code(outcome.report_unmatched(), is_complete: true)
 }
 
 fn gaps(files: Files, patterns: [Pattern], options: GapOptions) -> u8 {
@@ -64,17 +82,38 @@ fn gaps(files: Files, patterns: [Pattern], options: GapOptions) -> u8 {
       and (if result == 1 { not totals.is_continuous() })
   }
 
-  tolerance: Tolerance = if options.tolerance is some(given) { :fixed(given) } else { :half_period }
   var survey = Survey()
   outcome = inputs.each_record(files, patterns, (record, _) => survey.add(record))
 
-  totals = survey.report(tolerance, line => Console.print(line))
-  Console.print("{totals}")
-  if outcome.reading is not :whole {
-    Console.print("Some input couldn't be used, and is left out above.")
+  totals = survey.report(tolerance_of(options.tolerance), line => Console.print(line))
+  print_summary("{totals}", outcome.reading)
+  exit_code(outcome.report_unmatched(), totals.is_continuous())
+}
+
+fn cover(files: Files, patterns: [Pattern], options: CoverageOptions) -> u8 {
+  demand = Demand {
+    window: Interval { start: options.start.micros, end: options.end.micros },
+    tolerance: tolerance_of(options.tolerance),
+    minimum: options.minimum,
   }
 
-  exit_code(outcome.report_unmatched(), totals.is_continuous())
+  var survey = Survey()
+  outcome = inputs.each_record(files, patterns, (record, _) => survey.add(record))
+
+  tally = availability.report(survey, outcome.unmatched, demand, line => Console.print(line))
+  print_summary("{tally}", outcome.reading)
+  exit_code(outcome.reading, tally.is_enough())
+}
+
+fn tolerance_of(option: Allowance?) -> Tolerance {
+  if option is some(given) { :fixed(given) } else { :half_period }
+}
+
+fn print_summary(counts: Str, reading: Reading) {
+  Console.print(counts)
+  if reading is not :whole {
+    Console.print("Some input couldn't be used, and is left out above.")
+  }
 }
 
 fn main() -> u8 {
@@ -91,5 +130,6 @@ fn main() -> u8 {
     :list(files) => list(files, patterns)
     :dump(files) => dump(files, patterns)
     :gaps(files, options) => gaps(files, patterns, options)
+    :coverage(files, options) => cover(files, patterns, options)
   }
 }

@@ -98,7 +98,7 @@ fn stretch_line(channel: Str, stretch: Stretch) -> Text {
   "{extent}  {stretch.last.rate}, {samples}, {stretch.records.with_noun("record", "records")}"
 }
 
-fn line(channel: Str, kind: Str, start: Micros, end: Micros, micros: Elapsed) -> Text {
+pub fn line(channel: Str, kind: Str, start: Micros, end: Micros, micros: Elapsed) -> Text {
   length = times.seconds_text(micros).pad_start(13)
   "{channel.pad_end(15)}  {kind.pad_end(7)}  {times.time_text(start)}  {times.time_text(end)}  {length}"
 }

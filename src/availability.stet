@@ -1,0 +1,42 @@
+// The report of `mseed coverage`.
+import ./amounts { Percent }
+import ./channels { Pattern }
+import ./coverage { Coverage, Interval }
+import ./spans { Tolerance }
+import ./survey { Survey, line }
+
+// What the user asks of each channel.
+pub data Demand { window: Interval, tolerance: Tolerance, minimum: Percent }
+
+pub data Tally { channels: Size, short: Size = 0 }
+
+pub fn Tally.is_enough(self) -> Bool { @channels > 0 and @short == 0 }
+
+pub Tally is Shown {
+  fn text(self) -> Text {
+    "{@channels.with_noun("channel", "channels")}, {@short} short"
+  }
+}
+
+// Passes `print` each channel's lines, by name. An unmatched pattern is a channel with no records.
+// It can't be another's name, since it would have matched that.
+pub fn report(gathered: Survey, unmatched: [Pattern], demand: Demand, print: fn(Str)) -> Tally {
+  absent = unmatched.map(pattern => channels.printable(pattern))
+  names = (gathered.by_channel.keys() + absent).sorted()
+  var tally = Tally { channels: names.size }
+  for name in names {
+    found = coverage.measure(gathered.by_channel.get(name) else [], demand.window, demand.tolerance)
+    print_channel(name, found, demand.window, print)
+    if found.share.thousandths < demand.minimum.thousandths { tally.short += 1 }
+  }
+
+  tally
+}
+
+fn print_channel(name: Str, found: Coverage, window: Interval, print: fn(Str)) {
+  for piece in found.missing {
+    print(line(name, "missing", piece.start, piece.end, piece.micros()))
+  }
+
+  print("{line(name, "covered", window.start, window.end, found.covered)}  {found.share}%")
+}
