@@ -684,3 +684,28 @@ test "each byte is in one row or one problem, and the exit codes agree" (
     expect found.stdout.contains("Some input couldn't be used") == not is_whole
   })
 }
+
+// A part of a generated file, and whether its records belong to BHE and not BHZ.
+type Mix = List<(Part, Bool)> where 1 <= it.size <= 10
+
+fn lines_with(text: Str, word: Str) -> List<Text> {
+  text.lines().filter(line => line.contains(word)).map(line => Text(line))
+}
+
+test "choosing a channel hides no damage, and changes none of its lines" (mix: Mix) with scenarios {
+  var file = Plan { second: 9 }.bytes()
+  for (part, is_other) in mix {
+    file += if is_other { part.bytes().replace("BHZXX", "BHEXX") } else { part.bytes() }
+  }
+
+  with_tool(() => {
+    write_file("a", file)
+    for command in ["list", "dump", "gaps", day] {
+      all = run_command("{command} a")
+      chosen = run_command("{command} -c XX.DEMO.00.BHZ a")
+      expect lines_with(chosen.stderr, "damaged") == lines_with(all.stderr, "damaged")
+      expect lines_with(chosen.stdout, "XX.") == lines_with(all.stdout, "XX.DEMO.00.BHZ ")
+      expect (chosen.exit_code == 3) == (chosen.stderr != "")
+    }
+  })
+}

@@ -45,6 +45,24 @@ assert report[-1] == "3 channels, 5 stretches, 1 gap, 1 overlap"
 assert run("gaps", "-", code=1, stdin=b"".join(reversed(day)))[0] == report
 assert len(run("list", "day")[0]) == 1 + len(day)
 
+# Its coverage is the same if it's all given again, backward, and a chosen channel's is too.
+window = ("coverage", "--from", "2024-03-01T12:00:00", "--to", "2024-03-02T12:00:00")
+covered, _ = run(*window, "day", code=1)
+assert [line.split()[:2] + line.split()[4:] for line in covered[:-1]] == [
+    ["XX.DEMO.00.HHE", "missing", "1.000000s"],
+    ["XX.DEMO.00.HHE", "covered", "86399.000000s", "99.998%"],
+    ["XX.DEMO.00.HHN", "covered", "86400.000000s", "100.000%"],
+    ["XX.DEMO.00.HHZ", "covered", "86400.000000s", "100.000%"]]
+assert covered[-1] == "3 channels, 1 short"
+assert run(*window, "-", "day", code=1, stdin=b"".join(reversed(day)))[0] == covered
+assert run(*window, "--min", "99.998", "-c", "*E", "day")[0] == covered[:2] + ["1 channel, 0 short"]
+
+# The longest window there is.
+ever, _ = run("coverage", "--from", "0000-01-01", "--to", "9999-12-31T23:59:59.999999", "-c", "*Z",
+              "day", code=1)
+assert [line.split()[1] for line in ever[:-1]] == ["missing", "missing", "covered"]
+assert ever[2].split()[4:] == ["86400.000000s", "0.000%"]
+
 # The largest records, with the most samples, on each side of damage that's longer than the
 # program ever looks ahead.
 largest = record(0, range(65_535), exponent=20)
