@@ -11,12 +11,41 @@ pub type Pattern = cli.AnyText
 pub type Patterns = List<Pattern> where it.all(pattern => Str(pattern) != ""), "can't be empty"
 
 // The library would take a backslash for an escape. Here it stands for itself, and no name has one.
-pub fn matches(pattern: Pattern, channel: Str) -> Bool {
+fn matches(pattern: Pattern, channel: Str) -> Bool {
   not Str(pattern).has('\\') and glob.matches_wildcard(Str(pattern), channel)
 }
 
-pub fn is_chosen(channel: Str, patterns: [Pattern]) -> Bool {
-  patterns.is_empty() or patterns.any(pattern => matches(pattern, channel))
+// The patterns, and what's known of the channels so far. A user may list hundreds of channels, so
+// each name is matched once, and not for each of its records.
+pub type Choice {
+  pub readonly patterns: List<Pattern>,
+  verdicts: Map<Text, Bool>,
+  with_samples: Set<Text>,
+}
+
+pub fn Choice.new(take patterns: List<Pattern>) -> Choice {
+  Choice { patterns, verdicts: Map(), with_samples: Set() }
+}
+
+pub fn Choice.includes(edit self, channel: Str) -> Bool {
+  if @patterns.is_empty() { return true }
+  if @verdicts.get(channel) is some(verdict) { return verdict }
+
+  verdict = @patterns.any(pattern => matches(pattern, channel))
+  @verdicts[channel] = verdict
+  verdict
+}
+
+// Notes that the channel has usable samples.
+pub fn Choice.note_samples(edit self, channel: Str) {
+  if not @patterns.is_empty() { @with_samples.add(channel) }
+}
+
+// Returns each pattern, once, that matches no channel with usable samples.
+pub fn Choice.unmatched(self) -> List<Pattern> {
+  Set.of(@patterns)
+    .keys()
+    .filter(pattern => not @with_samples.any(channel => matches(pattern, channel)))
 }
 
 pub fn printable(pattern: Pattern) -> Text { printf.replace_control_chars(Str(pattern)) }

@@ -1,7 +1,8 @@
 import random
 
 fn chooses(patterns: [Str], channel: Str) -> Bool {
-  is_chosen(channel, patterns.map(text => Pattern(text)))
+  var choice = Choice(patterns.map(text => Pattern(text)))
+  choice.includes(channel)
 }
 
 const name = "XX.STA..BHZ"

@@ -3,7 +3,7 @@ import cli
 import io
 import printf
 import system
-import ./channels { Pattern, is_chosen }
+import ./channels { Choice, Pattern }
 import ./problems { Problem, Skipped }
 import ./records { Record }
 import ./scan { Finding }
@@ -21,11 +21,18 @@ pub data Place { file: Str, offset: Size }
 type Fate = used(Record) | passed_over | reported(Problem)
 
 // A file is divided before the patterns are looked at, so they can't change what's found in it.
-fn fate_of(take finding: Finding, patterns: [Pattern]) -> Fate {
+fn fate_of(take finding: Finding, edit choice: Choice) -> Fate {
   match take finding {
-    :record(record) if is_chosen(record.channel, patterns) => :used(record)
-    :unsupported(channel, what) if is_chosen(channel, patterns) => :reported(:unsupported(what))
-    :record(_) | :unsupported(_, _) => :passed_over
+    :record(record) => {
+      if not choice.includes(record.channel) { return :passed_over }
+      if record.content is :samples(_) { choice.note_samples(record.channel) }
+      :used(record)
+    }
+    :unsupported(channel, what) => if choice.includes(channel) {
+      :reported(:unsupported(what))
+    } else {
+      :passed_over
+    }
     :damaged(damage) => :reported(:damaged(damage))
   }
 }
@@ -40,16 +47,10 @@ pub fn each_record(
   claim (result.reading is :whole) == not complain called
   claim if result.reading is :whole { read_records.calls.size == files.size }
 
-  var worst = Reading.whole, unmatched = Set.of(patterns).keys()
+  var worst = Reading.whole, choice = Choice(patterns)
   for file in files {
     name = printf.replace_control_chars(file.text())
-    reading = read_file(io.reader_or_stdin(file.path()), name, patterns, (record, place) => {
-      if record.content is :samples(_) {
-        unmatched.retain(pattern => not channels.matches(pattern, record.channel))
-      }
-
-      visit(record, place)
-    }) catch e {
+    reading = read_file(io.reader_or_stdin(file.path()), name, edit choice, visit) catch e {
       complain(name, "{e.reason}")
       Reading.failed
     }
@@ -57,7 +58,7 @@ pub fn each_record(
     if Int(reading) > Int(worst) { worst = reading }
   }
 
-  Outcome { reading: worst, unmatched }
+  Outcome { reading: worst, unmatched: choice.unmatched() }
 }
 
 // Names the unmatched patterns, and returns the reading, which isn't whole if there are any.
@@ -72,7 +73,7 @@ pub fn Outcome.report_unmatched(self) -> Reading {
 fn read_file(
   take input: io.Reader,
   name: Str,
-  patterns: [Pattern],
+  edit choice: Choice,
   visit: fn(Record, Place),
 ) -> Reading {
   proved require input.position() == 0 and input.end == system.no_limit
@@ -93,7 +94,7 @@ fn read_file(
     return :partial
   }
 
-  read_records(edit input, name, patterns, visit)
+  read_records(edit input, name, edit choice, visit)
 }
 
 // Whether the bytes before this offset, and no others, have been accounted for.
@@ -108,7 +109,7 @@ spec fn is_accounted_to(offset: Int) -> Bool {
 fn read_records(
   edit input: io.Reader,
   name: Str,
-  patterns: [Pattern],
+  edit choice: Choice,
   visit: fn(Record, Place),
 ) -> Reading {
   proved require input.position() == 0 and input.end == system.no_limit
@@ -164,7 +165,7 @@ fn read_records(
     start = input.position()
     piece = scan.next_piece(input.buffered())
     size = piece.size
-    fate = fate_of(take piece.finding, patterns)
+    fate = fate_of(take piece.finding, edit choice)
     match fate {
       :used(_) | :passed_over => {
         report_skipped(run.take(), name, visit)
