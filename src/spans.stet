@@ -94,6 +94,8 @@ pub fn Span.ends_before(self, other: Span) -> Bool {
 }
 
 pub fn Span.ends_after(self, time: Micros) -> Bool {
+  claim result == (lateness(self, time) < 0)
+
   @end > time or (@end == time and @end_fraction > 0)
 }
 
@@ -111,6 +113,10 @@ pub type Arrival = early | on_time | late
 // `next - (start + count / rate)` in microseconds, multiplied by `rate.samples` to keep it whole.
 spec fn lateness(span: Span, next: Int) -> Int {
   (next - span.start) * span.rate.samples - span.count * span.rate.seconds * 1_000_000
+}
+
+pub spec fn Span.has_time_in(self, start: Int, end: Int) -> Bool {
+  @start < end and lateness(self, start) < 0
 }
 
 // Whether a miss in those units is more than the tolerance.
@@ -206,7 +212,18 @@ pub fn Span.judge(self, next: Micros, tolerance: Tolerance) -> Arrival {
 
 // Whether the span starts more than the tolerance after `time`, and at least a period after it, so
 // that there was room for another sample.
+pub spec fn is_late_from(span: Span, time: Int, tolerance: Tolerance) -> Bool {
+  opaque
+
+  claim if result { time < span.start }
+
+  wait = (span.start - time) * span.rate.samples
+  exceeds(wait, span.rate, tolerance) and wait >= span.rate.seconds * 1_000_000
+}
+
 pub fn Span.starts_late(self, time: Micros, tolerance: Tolerance) -> Bool {
+  claim result == is_late_from(self, time, tolerance)
+
   wait = @start - time
   if tolerance is :fixed(allowance) and wait <= allowance.micros() { return false }
   i128(wait) * @rate.samples >= i128(@rate.seconds) * micros_per_second

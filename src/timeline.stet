@@ -100,6 +100,17 @@ spec fn has_every_overlap(entries: [Entry], in_order: [Span], tolerance: Toleran
   }
 }
 
+// Whether each gap has a length, and ends before any later one starts.
+pub spec fn has_gaps_in_order(entries: [Entry]) -> Bool {
+  every j in 0..entries.size {
+    if entries[j].fault is some(gap) and gap.kind is :gap {
+      gap.start < gap.end and every i in 0..j {
+        if entries[i].fault is some(earlier) and earlier.kind is :gap { earlier.end <= gap.start }
+      }
+    }
+  }
+}
+
 pub fn timeline(spans: [Span], tolerance: Tolerance) -> List<Entry> {
   claim terminates
 
@@ -139,6 +150,8 @@ pub fn timeline(spans: [Span], tolerance: Tolerance) -> List<Entry> {
   claim every entry in result {
     every span in spans { entry.has_no_gap_in(span.start, span.end) }
   }
+
+  claim has_gaps_in_order(result)
 
   joined = stretches.join(spans, tolerance)
   entries = find_breaks(joined, tolerance)
