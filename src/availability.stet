@@ -2,11 +2,17 @@
 import ./amounts { Percent }
 import ./channels { Pattern }
 import ./coverage { Coverage, Interval }
-import ./spans { Tolerance }
+import ./spans { Span, Tolerance }
 import ./survey { Survey, line }
 
 // What the user asks of each channel.
 pub data Demand { window: Interval, tolerance: Tolerance, minimum: Percent }
+
+spec fn Demand.is_met_by(self, spans: [Span]) -> Bool {
+  if coverage.measure(spans, @window, @tolerance) returns found {
+    found.covered * 100_000 >= @minimum.thousandths * (@window.end - @window.start)
+  }
+}
 
 pub data Tally { channels: Size, short: Size = 0 }
 
@@ -21,10 +27,20 @@ pub Tally is Shown {
 // Passes `print` each channel's lines, by name. An unmatched pattern is a channel with no records.
 // It can't be another's name, since it would have matched that.
 pub fn report(gathered: Survey, unmatched: [Pattern], demand: Demand, print: fn(Str)) -> Tally {
+  claim result.channels == gathered.by_channel.size + unmatched.size
+  claim if result.short == 0 {
+    every _, spans in gathered.by_channel { demand.is_met_by(spans) }
+  } else {
+    unmatched.size > 0 or any _, spans in gathered.by_channel { not demand.is_met_by(spans) }
+  }
+
   absent = unmatched.map(pattern => channels.printable(pattern))
   names = (gathered.by_channel.keys() + absent).sorted()
   var tally = Tally { channels: names.size }
-  for name in names {
+  for done, name in names {
+    invariant (tally.short == 0)
+      == every i in 0..done { demand.is_met_by(gathered.by_channel.get(names[i]) else []) }
+
     found = coverage.measure(gathered.by_channel.get(name) else [], demand.window, demand.tolerance)
     print_channel(name, found, demand.window, print)
     if found.share.thousandths < demand.minimum.thousandths { tally.short += 1 }

@@ -15,6 +15,10 @@ fn matches(pattern: Pattern, channel: Str) -> Bool {
   not Str(pattern).has('\\') and glob.matches_wildcard(Str(pattern), channel)
 }
 
+pub spec fn is_chosen(channel: Str, patterns: [Pattern]) -> Bool {
+  patterns.size == 0 or any pattern in patterns { matches(pattern, channel) }
+}
+
 // The patterns, and what's known of the channels so far. A user may list hundreds of channels, so
 // each name is matched once, and not for each of its records.
 pub type Choice {
@@ -22,12 +26,15 @@ pub type Choice {
   verdicts: Map<Text, Bool>,
   with_samples: Set<Text>,
 }
+  claim every channel, verdict in @verdicts { verdict == is_chosen(channel, @patterns) }
 
 pub fn Choice.new(take patterns: List<Pattern>) -> Choice {
   Choice { patterns, verdicts: Map(), with_samples: Set() }
 }
 
 pub fn Choice.includes(edit self, channel: Str) -> Bool {
+  claim result == is_chosen(channel, @patterns) and @patterns == old @patterns
+
   if @patterns.is_empty() { return true }
   if @verdicts.get(channel) is some(verdict) { return verdict }
 

@@ -3,7 +3,8 @@ import cli
 import io
 import printf
 import system
-import ./channels { Choice, Pattern }
+import ./channels { Choice, Pattern, is_chosen }
+import ./header
 import ./problems { Problem, Skipped }
 import ./records { Record }
 import ./scan { Finding }
@@ -22,6 +23,21 @@ type Fate = used(Record) | passed_over | reported(Problem)
 
 // A file is divided before the patterns are looked at, so they can't change what's found in it.
 fn fate_of(take finding: Finding, edit choice: Choice) -> Fate {
+  claim choice.patterns == old choice.patterns
+  claim match old finding {
+    :record(record) => if is_chosen(record.channel, choice.patterns) {
+      result is :used(used) and identical(used, record)
+    } else {
+      result is :passed_over
+    }
+    :unsupported(channel, what) => if is_chosen(channel, choice.patterns) {
+      result is :reported(:unsupported(same)) and same == what
+    } else {
+      result is :passed_over
+    }
+    :damaged(damage) => result is :reported(:damaged(same)) and same == damage
+  }
+
   match take finding {
     :record(record) => {
       if not choice.includes(record.channel) { return :passed_over }
@@ -141,6 +157,20 @@ fn read_records(
     }
   }
 
+  // Just the chosen channels' records are used, and only another channel's sound record is passed
+  // over, so damage never is.
+  claim choice.patterns == old choice.patterns
+  claim before account_for(start, end, fate, _, _) {
+    match fate {
+      :used(record) => is_chosen(record.channel, old choice.patterns)
+      :passed_over => last scan.next_piece(window) returned piece
+        and piece.finding is not :damaged(_)
+        and end == start + piece.size
+        and not is_chosen(header.channel_name(window), old choice.patterns)
+      :reported(_) => true
+    }
+  }
+
   claim if succeeds { (result is :whole) == not complain called }
 
   var reading = Reading.whole
@@ -149,6 +179,7 @@ fn read_records(
   var run: Skipped? = none
   while input.fill(scan.lookahead) > 0 {
     invariant input.name == old input.name and input.end == system.no_limit
+    invariant choice.patterns == old choice.patterns
     invariant if run is some(skipped) {
       is_accounted_to(skipped.start)
         and skipped.start < skipped.end

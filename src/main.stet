@@ -91,6 +91,19 @@ fn gaps(files: Files, patterns: [Pattern], options: GapOptions) -> u8 {
 }
 
 fn cover(files: Files, patterns: [Pattern], options: CoverageOptions) -> u8 {
+  // The exit code follows from the report, which is made with what the user asked for.
+  claim any availability.report(_, _, used, _) returned tally {
+    used.window.start == options.start.micros
+      and used.window.end == options.end.micros
+      and used.minimum == options.minimum
+      and (if options.tolerance is some(given) {
+        used.tolerance == :fixed(given)
+      } else {
+        used.tolerance is :half_period
+      })
+      and (if result <= 1 { (result == 0) == (tally.channels > 0 and tally.short == 0) })
+  }
+
   demand = Demand {
     window: Interval { start: options.start.micros, end: options.end.micros },
     tolerance: tolerance_of(options.tolerance),
