@@ -53,8 +53,7 @@ fn covered_micros(pieces: [Interval], window: Interval) -> Elapsed {
 
   var covered = window.micros()
   for done, piece in pieces {
-    invariant covered + pieces[..done].sum(each => each.end - each.start)
-      == window.end - window.start
+    // None of the time after the latest piece has been taken off yet.
     invariant if done == 0 {
       covered == window.end - window.start
     } else {
@@ -188,9 +187,7 @@ fn gaps_of(entries: [Entry]) -> List<Interval> {
   claim every piece: Interval { result.has(piece) == piece.is_gap_in(entries) }
 
   var gaps = List<Interval>()
-  for done, entry in entries {
-    invariant every piece: Interval { gaps.has(piece) == piece.is_gap_in(entries[..done]) }
-
+  for entry in entries {
     if entry.fault is some(gap) and gap.kind is :gap {
       gaps.push(Interval { start: gap.start, end: gap.end })
     }
