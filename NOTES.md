@@ -1,11 +1,11 @@
 # Notes
 
 ## Open questions about the spec
-- **Should `coverage` follow `gaps` where a repeated record changes what `gaps` reports?** That can happen
-  when rates are mixed and overlap, under the default tolerance. Rule 10 comes first, so `coverage` shows
-  the gaps that `gaps` would report if each record were given once.
-- **Should a pattern that matches nothing fail `coverage --min 0`?** For now it's a channel like any
-  other, and 0% isn't below 0, so the exit code is 0.
+- **Should `--csv` show 100.00 for a channel that has time missing?** Rounding to the nearest hundredth
+  would, from 99.995% up, as when 4 seconds of a day or 2 minutes of a month are missing. Rule 9 comes
+  first, so just those shares show as 99.99.
+- **Should `--csv` keep a spreadsheet from taking a name for a formula?** For now a name is as in the
+  ordinary report, even a pattern that begins with `=`, `+`, `-` or `@`, or a channel that begins with `-`.
 
 ## Rules that must always hold
 1. Big-endian and little-endian copies of a recording give me the same samples and times. A copy that's
@@ -22,9 +22,13 @@
    data isn't called complete.
 8. Every sound record with no other inside it is still found, whatever was cut before it.
 9. A channel's covered and missing time add up to the window, missing time never has data in it, and I
-   only see 100.000% when nothing is missing.
-10. Neither repeated records nor the order of my files changes a channel's coverage.
+   only see 100.000%, or 100.00 in the CSV, when nothing is missing.
+10. Neither repeated records nor the order of my files changes a channel's coverage, even where a repeat
+    makes `gaps` report one more gap.
 11. Choosing channels never hides damage, or changes the answer for a chosen channel.
+12. The CSV gives me the same channels, covered time and exit code as the ordinary report.
+13. With `--csv`, standard output is nothing but CSV with seven fields in each line, whatever my files and
+    patterns are.
 
 ## Other rules
 - A channel is its network, station, location and channel codes. The quality letter doesn't divide it.
@@ -54,6 +58,9 @@
 - In a pattern, only `?` and `*` are special, and a name's `%XX` is three characters.
 - A pattern that matches nothing is named once, however often it's given. It doesn't make `gaps` say that
   some input couldn't be used.
+- Nothing is short of `--min 0`, even a pattern that matches nothing.
+- A control character in a pattern, such as a line break, shows as U+FFFD, in the CSV too. There a name
+  that begins with a byte-order mark is also quoted.
 - A record is 64 bytes to 1 MiB long, and its times lie in the years 0 to 9999. Any other is damaged.
 - The chain of blockettes is followed by its offsets, and the header's count of them is ignored.
 - Blank or zero padding between records is reported as damage. Adjacent damage gets one report, with
