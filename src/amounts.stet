@@ -36,6 +36,17 @@ pub Percent is Shown {
   fn text(self) -> Text { "{@thousandths / 1000}.{(@thousandths % 1000).zero_pad(3)}" }
 }
 
+// Rounds to the nearest hundredth, with a half going up. But 100 says that nothing is missing, so
+// nothing less is rounded up to it.
+pub fn Percent.hundredths(self) -> Int {
+  if self == everything { 10_000 } else { min((@thousandths + 5) / 10, 9999) }
+}
+
+// Formats a percentage as 66.67.
+pub fn Percent.rounded_text(self) -> Text {
+  "{@hundredths() / 100}.{(@hundredths() % 100).zero_pad(2)}"
+}
+
 pub Percent is FromText {
   misfit = "must be a number from 0 to 100, with up to three decimals"
 

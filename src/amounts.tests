@@ -55,3 +55,23 @@ test "any other percentage is refused" {
 test "every percentage reads back as it's shown" (given: Percent) {
   expect Percent.read("{given}") == given
 }
+
+test "a percentage is rounded to the nearest hundredth, with a half going up" {
+  (thousandths, shown) = each(
+    (0, "0.00"),
+    (4, "0.00"),
+    (5, "0.01"),
+    (125, "0.13"),
+    (9995, "10.00"),
+    (33_333, "33.33"),
+    (66_666, "66.67"),
+    (99_984, "99.98"),
+    (99_985, "99.99"),
+  )
+  expect Percent { thousandths }.rounded_text() == shown
+}
+
+test "only everything is shown as 100.00" {
+  expect everything.rounded_text() == "100.00"
+  expect Percent { thousandths: each(99_994, 99_995, 99_999) }.rounded_text() == "99.99"
+}
