@@ -1,9 +1,11 @@
-// The report of `mseed coverage`.
+// The report of `mseed coverage`, and its two formats.
+import csv
 import ./amounts { Percent }
 import ./channels { Pattern }
 import ./coverage { Coverage, Interval }
 import ./spans { Span, Tolerance }
 import ./survey { Survey, line }
+import ./times
 
 // What the user asks of each channel.
 pub data Demand { window: Interval, tolerance: Tolerance, minimum: Percent }
@@ -24,9 +26,14 @@ pub Tally is Shown {
   }
 }
 
-// Passes `print` each channel's lines, by name. An unmatched pattern is a channel with no records.
-// It can't be another's name, since it would have matched that.
-pub fn report(gathered: Survey, unmatched: [Pattern], demand: Demand, print: fn(Str)) -> Tally {
+// Passes `show` each channel's coverage, by name. An unmatched pattern is a channel with no
+// records. It can't be another's name, since it would have matched that.
+pub fn report(
+  gathered: Survey,
+  unmatched: [Pattern],
+  demand: Demand,
+  show: fn(Str, Coverage),
+) -> Tally {
   claim result.channels == gathered.by_channel.size + unmatched.size
   claim if result.short == 0 {
     every _, spans in gathered.by_channel { demand.is_met_by(spans) }
@@ -42,17 +49,36 @@ pub fn report(gathered: Survey, unmatched: [Pattern], demand: Demand, print: fn(
       == every i in 0..done { demand.is_met_by(gathered.by_channel.get(names[i]) else []) }
 
     found = coverage.measure(gathered.by_channel.get(name) else [], demand.window, demand.tolerance)
-    print_channel(name, found, demand.window, print)
+    show(name, found)
     if found.share.thousandths < demand.minimum.thousandths { tally.short += 1 }
   }
 
   tally
 }
 
-fn print_channel(name: Str, found: Coverage, window: Interval, print: fn(Str)) {
+pub fn print_channel(name: Str, found: Coverage, window: Interval, print: fn(Str)) {
   for piece in found.missing {
     print(line(name, "missing", piece.start, piece.end, piece.micros()))
   }
 
   print("{line(name, "covered", window.start, window.end, found.covered)}  {found.share}%")
+}
+
+pub const csv_heading = "channel,from,to,covered_seconds,missing_seconds,missing_pieces,percent"
+
+// Returns a channel's row, with no line ending. The name has to stay as the ordinary report has it,
+// so this doesn't use `Writer.for_people`, which would put a ' before some.
+pub fn csv_row(name: Str, found: Coverage, window: Interval) -> Text {
+  var writer = csv.Writer.for_programs(',', line_ending: :lf)
+  writer.write_row([
+    name,
+    times.time_text(window.start),
+    times.time_text(window.end),
+    times.seconds_number(found.covered),
+    times.seconds_number(window.micros() - found.covered),
+    "{found.missing.size}",
+    found.share.rounded_text(),
+  ])
+
+  writer.take_text().trim_suffix("\n")
 }

@@ -2,6 +2,7 @@
 must only panic explicitly
 
 import cli
+import io
 import ./amounts { Percent, Time }
 import ./availability { Demand }
 import ./channels { Pattern, Patterns }
@@ -32,6 +33,7 @@ data CoverageOptions {
   end: Time,  // when it ends, which it doesn't include
   minimum: Percent = amounts.everything,  // the least that a channel has to cover
   tolerance: Allowance?,  // how far a start may miss, as in 5ms (default: half a sample period)
+  is_csv: Bool,  // print CSV, with one row for each channel
 } where start.micros < end.micros, "--to must be later than --from"
 
 Arguments is cli.Cli { patterns as "-c --channel PATTERN", command as "COMMAND" }
@@ -41,7 +43,8 @@ CoverageOptions is cli.Cli {
   start as "--from TIME",
   end as "--to TIME",
   minimum as "--min PERCENT",
-  tolerance as "-t --tolerance TIME"
+  tolerance as "-t --tolerance TIME",
+  is_csv as "--csv"
 }
 
 type Files = List<cli.FileOrDash> where it.size > 0
@@ -113,8 +116,21 @@ fn cover(files: Files, patterns: [Pattern], options: CoverageOptions) -> u8 {
   var survey = Survey()
   outcome = inputs.each_record(files, patterns, (record, _) => survey.add(record))
 
-  tally = availability.report(survey, outcome.unmatched, demand, line => Console.print(line))
-  print_summary("{tally}", outcome.reading)
+  if options.is_csv { Console.print(availability.csv_heading) }
+  tally = availability.report(survey, outcome.unmatched, demand, (name, found) => {
+    if options.is_csv {
+      Console.print(availability.csv_row(name, found, demand.window))
+    } else {
+      availability.print_channel(name, found, demand.window, line => Console.print(line))
+    }
+  })
+
+  if not options.is_csv {
+    print_summary("{tally}", outcome.reading)
+  } else if outcome.reading is not :whole {
+    io.print_error(left_out)
+  }
+
   exit_code(outcome.reading, tally.is_enough())
 }
 
@@ -122,11 +138,11 @@ fn tolerance_of(option: Allowance?) -> Tolerance {
   if option is some(given) { :fixed(given) } else { :half_period }
 }
 
+const left_out = "Some input couldn't be used, and is left out above."
+
 fn print_summary(counts: Str, reading: Reading) {
   Console.print(counts)
-  if reading is not :whole {
-    Console.print("Some input couldn't be used, and is left out above.")
-  }
+  if reading is not :whole { Console.print(left_out) }
 }
 
 fn main() -> u8 {

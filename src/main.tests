@@ -576,6 +576,136 @@ test "coverage refuses a bad window, percentage or pattern" with scenarios {
   expect found.exit_code == 2 and found.stdout == "" and found.stderr.contains(message)
 }
 
+// Runs `coverage --csv` where BHN has seconds 0 to 30 and 50 to 70, and BHZ has 0 to 100.
+fn as_csv(arguments: Str) -> CommandResult {
+  var found = CommandResult {}
+  with_tool(() => {
+    write_file("station", file_of([
+      Plan { ..at_midnight("00", "BHN", 20), second: 50 },
+      at_midnight("00", "BHZ", 100),
+      at_midnight("00", "BHN", 30),
+    ]))
+    write_file("notes", "Battery changed on 1 March.\n")
+    found = run_command("coverage --csv {arguments}")
+  })
+
+  found
+}
+
+fn csv_of(lines: [Str]) -> Text {
+  "channel,from,to,covered_seconds,missing_seconds,missing_pieces,percent\n"
+    + lines.map(line => "{line}\n").join("")
+}
+
+test "the CSV has a heading, a row for each channel and no totals" with scenarios {
+  expect as_csv("--from 2048-03-01T00:00:40 --to 2048-03-01T00:01:10 station") == CommandResult {
+    exit_code: 1,
+    stdout: csv_of([
+      `XX.STA.00.BHN,2048-03-01T00:00:40.000000Z,2048-03-01T00:01:10.000000Z,20.000000,10.000000,1,66.67`,
+      `XX.STA.00.BHZ,2048-03-01T00:00:40.000000Z,2048-03-01T00:01:10.000000Z,30.000000,0.000000,0,100.00`,
+    ]),
+  }
+}
+
+test "the CSV exits with 0 if no channel is short" with scenarios {
+  expect as_csv("--from 2048-03-01T00:00:00 --to 2048-03-01T00:01:40 -c '*.BHZ' station")
+    == CommandResult {
+      stdout: csv_of([
+        `XX.STA.00.BHZ,2048-03-01T00:00:00.000000Z,2048-03-01T00:01:40.000000Z,100.000000,0.000000,0,100.00`,
+      ]),
+    }
+}
+
+test "the CSV rounds half a hundredth up" with scenarios {
+  expect as_csv("--from 2048-03-01T00:00:40 --to 2048-03-01T04:27:20 station") == CommandResult {
+    exit_code: 1,
+    stdout: csv_of([
+      `XX.STA.00.BHN,2048-03-01T00:00:40.000000Z,2048-03-01T04:27:20.000000Z,20.000000,15980.000000,2,0.13`,
+      `XX.STA.00.BHZ,2048-03-01T00:00:40.000000Z,2048-03-01T04:27:20.000000Z,60.000000,15940.000000,1,0.38`,
+    ]),
+  }
+}
+
+test "a share that's rounded up to the minimum is still short" with scenarios {
+  expect as_csv("--from 2048-03-01T00:00:40 --to 2048-03-01T00:01:10 -c '*N' --min 66.67 station")
+    == CommandResult {
+      exit_code: 1,
+      stdout: csv_of([
+        `XX.STA.00.BHN,2048-03-01T00:00:40.000000Z,2048-03-01T00:01:10.000000Z,20.000000,10.000000,1,66.67`,
+      ]),
+    }
+}
+
+test "a share that's rounded down below the minimum isn't short" with scenarios {
+  expect as_csv("--from 2048-03-01T00:00:20 --to 2048-03-01T00:01:50 --min 33.333 station")
+    == CommandResult {
+      stdout: csv_of([
+        `XX.STA.00.BHN,2048-03-01T00:00:20.000000Z,2048-03-01T00:01:50.000000Z,30.000000,60.000000,2,33.33`,
+        `XX.STA.00.BHZ,2048-03-01T00:00:20.000000Z,2048-03-01T00:01:50.000000Z,80.000000,10.000000,1,88.89`,
+      ]),
+    }
+}
+
+test "an unmatched pattern gets a row, and its commas and quotes are quoted" with scenarios {
+  patterns = `-c 'XX.STA.00.BH{E,N}' -c '"BHE"' -c '*.BHZ' -c '*.BHE'`
+  expect as_csv("--from 2048-03-01T00:00:00 --to 2048-03-01T00:01:40 {patterns} station")
+    == CommandResult {
+      exit_code: 1,
+      stdout: csv_of([
+        `"""BHE""",2048-03-01T00:00:00.000000Z,2048-03-01T00:01:40.000000Z,0.000000,100.000000,1,0.00`,
+        `*.BHE,2048-03-01T00:00:00.000000Z,2048-03-01T00:01:40.000000Z,0.000000,100.000000,1,0.00`,
+        `XX.STA.00.BHZ,2048-03-01T00:00:00.000000Z,2048-03-01T00:01:40.000000Z,100.000000,0.000000,0,100.00`,
+        `"XX.STA.00.BH{E,N}",2048-03-01T00:00:00.000000Z,2048-03-01T00:01:40.000000Z,0.000000,100.000000,1,0.00`,
+      ]),
+    }
+}
+
+const notes_left_out = """
+  mseed: notes: bytes 0 to 27: damaged: not a miniSEED record
+  Some input couldn't be used, and is left out above.
+
+  """
+
+test "with the CSV, standard error says that some input was left out" with scenarios {
+  expect as_csv("--from 2048-03-01T00:00:40 --to 2048-03-01T00:01:10 -c '*N' station notes")
+    == CommandResult {
+      exit_code: 3,
+      stderr: notes_left_out,
+      stdout: csv_of([
+        `XX.STA.00.BHN,2048-03-01T00:00:40.000000Z,2048-03-01T00:01:10.000000Z,20.000000,10.000000,1,66.67`,
+      ]),
+    }
+}
+
+test "with no channel, the CSV is its heading" with scenarios {
+  expect as_csv("--from 2048-03-01T00:00:00 --to 2048-03-01T00:01:40 notes")
+    == CommandResult { exit_code: 3, stderr: notes_left_out, stdout: csv_of([]) }
+  expect as_csv("--from 2048-03-01 --to 2048-03-02 absent") == CommandResult {
+    exit_code: 2,
+    stdout: csv_of([]),
+    stderr: """
+      mseed: absent: no such file or folder
+      Some input couldn't be used, and is left out above.
+
+      """,
+  }
+}
+
+test "the CSV doesn't show 100.00 if a microsecond is missing" with scenarios {
+  expect as_csv("--from 2048-03-01 --to 2048-03-01T00:01:40.000001 -t 0s -c '*Z' station")
+    == CommandResult {
+      exit_code: 1,
+      stdout: csv_of([
+        `XX.STA.00.BHZ,2048-03-01T00:00:00.000000Z,2048-03-01T00:01:40.000001Z,100.000000,0.000001,1,99.99`,
+      ]),
+    }
+}
+
+test "the other commands refuse --csv" with scenarios {
+  found = at_station("{each("list", "dump", "gaps")} --csv station")
+  expect found.exit_code == 2 and found.stdout == "" and found.stderr.contains("--csv")
+}
+
 // What a generated file is made of.
 type Part =
   | sound(is_little: Bool, is_long: Bool)

@@ -89,8 +89,11 @@ pub fn time_text(micros: Micros) -> Text {
 }
 
 // Formats a length of time as 1.500000s.
-pub fn seconds_text(micros: Elapsed) -> Text {
+pub fn seconds_text(micros: Elapsed) -> Text { "{seconds_number(micros)}s" }
+
+// Formats a length of time as 1.500000.
+pub fn seconds_number(micros: Elapsed) -> Text {
   sign = if micros < 0 { "-" } else { "" }
   size = micros.abs()
-  "{sign}{size / micros_per_second}.{(size % micros_per_second).zero_pad(6)}s"
+  "{sign}{size / micros_per_second}.{(size % micros_per_second).zero_pad(6)}"
 }
