@@ -1,4 +1,6 @@
 // These tests run the real main on a simulated machine.
+import csv
+import shlex
 import server/scenarios { CommandResult, run_command, write_file }
 import ./made_up { Plan, file_of }
 
@@ -837,5 +839,88 @@ test "choosing a channel hides no damage, and changes none of its lines" (mix: M
       expect lines_with(chosen.stdout, "XX.") == lines_with(all.stdout, "XX.DEMO.00.BHZ ")
       expect (chosen.exit_code == 3) == (chosen.stderr != "")
     }
+  })
+}
+
+type Seconds = Decimal(6)
+type Share = Decimal(2)
+
+// Returns the rows that the CSV should have for an ordinary report, by the ticket and rule 9.
+fn rows_for(report: Str) -> List<List<Text>> {
+  var expected = List<List<Text>>(), pieces = List<Int>()
+  for line in report.lines() {
+    match line.words().list() {
+      [.., "missing", _, _, length] => pieces.push(micros_in(length))
+      [.., "covered", from, to, length, _] => {
+        name = line.cut_text("  covered  {from}").0.trim_end()
+        (covered, missing) = (micros_in(length), pieces.sum())
+        nearest = covered.mul_div(10_000, covered + missing, :half_up) else panic("it's a share")
+        percent = if nearest == 10_000 and missing > 0 { 9999 } else { nearest }
+        expected.push([
+          name,
+          from,
+          to,
+          "{Seconds.units(covered)}",
+          "{Seconds.units(missing)}",
+          "{pieces.size}",
+          "{Share.units(percent)}",
+        ])
+        pieces.clear()
+      }
+      else => {}
+    }
+  }
+
+  expected
+}
+
+fn micros_in(length: Str) -> Int { number(length.trim_suffix("s").replace(".", "")) }
+
+// What generated patterns are made of.
+const scraps: List<Text> = [
+  "*",
+  "*Z",
+  "XX.",
+  ",",
+  "\"",
+  "\n",
+  "\r",
+  "\t",
+  "'",
+  "=",
+  "-",
+  "é",
+  "\u{2028}",
+  "\u{feff}",
+]
+
+type Scraps = List<u8> where 1 <= it.size <= 4
+type Wishes = List<Scraps> where it.size <= 4
+type Starts = List<u8> where it.size <= 12
+
+test "the CSV has seven fields in each line, and agrees with the ordinary report" (
+  parts: Parts,
+  starts: Starts,
+  wishes: Wishes,
+  end: u16,
+  minimum: u8,
+) with scenarios {
+  records = file_of(starts.map(start => {
+    Plan { second: start / 3, channel: ["BHZ", "BHN", ",\"\n"][start % 3], factor: 3 }
+  }))
+
+  patterns = wishes.map(wish => wish.map(index => scraps[index % scraps.size]).join(""))
+  options = shlex.join(patterns.flat_map(pattern => ["-c", pattern[..]]))
+  until = Time { micros: 1_709_294_400_000_001 + Int(end) * 1501 }  // up to 99 s after noon
+  command = "coverage --from 2024-03-01T12:00:00 --to {until} --min {minimum % 101} {options} a"
+  with_tool(() => {
+    write_file("a", records + parts.flat_map(part => part.bytes()))
+    (ordinary, found) = (run_command(command), run_command("{command} --csv"))
+    expect found.exit_code == ordinary.exit_code and found.exit_code != 2
+    expect found.stderr == ordinary.stderr + if found.exit_code == 3 { "{left_out}\n" } else { "" }
+
+    cells = csv.rows(found.stdout, ',')
+    expect found.stdout.starts_with(csv_of([])) and cells[1..] == rows_for(ordinary.stdout)
+    expect found.stdout.count("\n") == cells.size and not found.stdout.has('\r')
   })
 }

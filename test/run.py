@@ -1,5 +1,6 @@
 #!/usr/bin/env python3
 """Runs the built program on records from a second writer, on large input and through a pipe."""
+import csv
 import os
 import pathlib
 import random
@@ -57,11 +58,26 @@ assert covered[-1] == "3 channels, 1 short"
 assert run(*window, "-", "day", code=1, stdin=b"".join(reversed(day)))[0] == covered
 assert run(*window, "--min", "99.998", "-c", "*E", "day")[0] == covered[:2] + ["1 channel, 0 short"]
 
+# As CSV, the one missing second isn't rounded away.
+table, _ = run(*window, "--csv", "day", code=1)
+assert [row[:1] + row[3:] for row in csv.reader(table[1:], strict=True)] == [
+    ["XX.DEMO.00.HHE", "86399.000000", "1.000000", "1", "99.99"],
+    ["XX.DEMO.00.HHN", "86400.000000", "0.000000", "0", "100.00"],
+    ["XX.DEMO.00.HHZ", "86400.000000", "0.000000", "0", "100.00"]]
+
+# Thousands of missing pieces, and a pattern that isn't UTF-8, read back by another CSV reader.
+write("holes", b"".join(record(second, [0], rate=1) for second in range(0, 86_400, 2)))
+table, _ = run(*window, "--csv", "-c", "*Z", "-c", b'a,"\r\n\xff', "holes", code=1)
+assert [row[:1] + row[3:] for row in csv.reader(table[1:], strict=True)] == [
+    ["XX.DEMO.00.BHZ", "43200.000000", "43200.000000", "43200", "50.00"],
+    ['a,"\ufffd\ufffd\ufffd', "0.000000", "86400.000000", "1", "0.00"]]
+
 # The longest window there is.
-ever, _ = run("coverage", "--from", "0000-01-01", "--to", "9999-12-31T23:59:59.999999", "-c", "*Z",
-              "day", code=1)
+always = ("coverage", "--from", "0000-01-01", "--to", "9999-12-31T23:59:59.999999", "-c", "*Z", "day")
+ever, _ = run(*always, code=1)
 assert [line.split()[1] for line in ever[:-1]] == ["missing", "missing", "covered"]
 assert ever[2].split()[4:] == ["86400.000000s", "0.000%"]
+assert run(*always, "--csv", code=1)[0][1].endswith(",86400.000000,315569433599.999999,2,0.00")
 
 # The largest records, with the most samples, on each side of damage that's longer than the
 # program ever looks ahead.
