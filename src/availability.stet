@@ -41,6 +41,8 @@ pub fn report(
     unmatched.size > 0 or any _, spans in gathered.by_channel { not demand.is_met_by(spans) }
   }
 
+  claim if demand.minimum.thousandths == 0 { result.short == 0 }
+
   absent = unmatched.map(pattern => channels.printable(pattern))
   names = (gathered.by_channel.keys() + absent).sorted()
   var tally = Tally { channels: names.size }

@@ -10,7 +10,7 @@ pub data Interval { start: Micros, end: Micros } where start < end
 pub fn Interval.micros(self) -> Int { @end - @start }
 
 // `share` is the covered part of the window, rounded down.
-pub data Coverage { missing: List<Interval>, covered: Elapsed, share: Percent }
+pub data Coverage { missing: List<Interval>, covered: Elapsed, share: Percent } where covered >= 0
 
 // Whether the pieces lie in the window and in time order, with no time in two of them.
 spec fn are_laid_out(pieces: [Interval], window: Interval) -> Bool {
@@ -210,4 +210,18 @@ pub proof fn repeats_and_order_are_ignored(
   }
 
   same_members_sorted(counted_in(a, window), counted_in(b, window), (x, y) => x < y)
+}
+
+// Rounding to two decimals starts from a share that's already rounded down to three. It still gives
+// the hundredth nearest to the exact share, except where that would hide missing time.
+pub proof fn hundredths_are_nearest(spans: [Span], window: Interval, tolerance: Tolerance) {
+  claim if measure(spans, window, tolerance) returns found {
+    (shown, whole) = (found.share.hundredths(), window.end - window.start)
+    (shown == 10_000) == found.missing.is_empty()
+      and if found.missing.is_empty() or found.covered * 100_000 < 99_995 * whole {
+        (2 * shown - 1) * whole <= found.covered * 20_000 < (2 * shown + 1) * whole
+      } else {
+        shown == 9999
+      }
+  }
 }
