@@ -1,5 +1,71 @@
 # Reviews
 
+## 2027-01-06, at 8dae43b
+A second review, of what the one below didn't try. No new bug was found. The one below is still there, and
+reaches further than it says.
+
+### More inputs for the known bug
+It isn't only little-endian 32-bit samples. Each of these files has two well-formed records:
+
+```python
+import struct
+
+def record(samples, o, kind, channel=b"BHZ", encoding=None):
+    return (b"000001D DEMO 00" + channel + b"XX"
+        + struct.pack(o + "HHBBBxHHhhBBBBiHH", 2024, 61, 0, 0, 0, 0, len(samples), 20, 1, 0, 0, 0, 1, 0, 64, 48)
+        + struct.pack(o + "HHBBB9x", 1000, 0, {"h": 1, "i": 3}[kind] if encoding is None else encoding, o == ">", 9)
+        + struct.pack(f"{o}{len(samples)}{kind}", *samples))
+
+short = [50] * 203 + [68] + [50] * 8 + [12, 30, 50, 10] + [50] * 6 + [120, 96]
+wide = [20] * 60 + [50, 68, 20, 20, 20, 1, 20, 0, 20, 20, 20, 0, -5] + [20] * 39
+for name, a, b in [
+    ("little16", record(short, "<", "h"), record([50] * 224, "<", "h", b"BHN")),
+    ("big32", record(wide, ">", "i"), record([20] * 112, ">", "i", b"BHN")),
+    ("log", record(wide, ">", "i"), record([20] * 112, ">", "i", b"LOG", encoding=0)),
+]:
+    open(f"{name}-ab", "wb").write(a + b)
+    open(f"{name}-ba", "wb").write(b + a)
+```
+
+**Right answer.** `gaps -c '*Z'` shows BHZ's one stretch and exits with 0, as it does for each `-ba` file (rule 4).
+
+**What it did.** For each `-ab` file it calls the BHZ record damaged, shows no channel, and exits with 3. So
+the record after it needn't be of the same channel, a chosen one or a supported one.
+
+These samples were picked by hand. Five simulated years of 100 Hz noise, each in 16 bits or big-endian, lost
+no record.
+
+### For the owner to decide
+README.md or NOTES.md allows each of these, or names it as a gap. Each was tried, and could mislead a user.
+- **One wrong bit in a rate can turn a month from 0.00 to 100.00.** Take three 5 s records at 20 Hz from
+  2024-03-01, and set the top bit of the last one's rate factor. It then lasts 38 days, at 1/32748 Hz. The
+  CSV for March shows nothing missing, and both `coverage` and `gaps` exit with 0. The format has no checksum,
+  but `coverage` doesn't say that a channel's rate changed, which would give it away.
+- **A file that's overwritten while it's read gives a mixture, with no warning.** Two versions of a day each
+  lacked 90 samples, in different places. With one copied over the other during `dump`, it printed the whole
+  day, which neither has, and exited with 0. Replacing the file by a rename is safe.
+- **A channel can be absent from the CSV.** One that's all Steim has no row, with exit code 3. One that sent
+  nothing has none either, with exit code 0, if the pattern meant for it (`*.BH?`) matches another channel.
+- **Two cuts in a row can pass.** A 512-byte record of 100 samples that's cut to 456 bytes, then 56 bytes of
+  the next (which has blockettes 1000 and 1001), then a whole record, is listed with exit code 0. The first
+  record's last two samples are then header bytes. This is README.md's "scrap of a header".
+- **Memory grows by about 110 MB for each channel's month** at 100 Hz, in 512-byte records of 32-bit samples.
+  Twelve such channels took 1.5 GB, so a whole network's month may not fit in one run.
+
+### What else was tried, with nothing found
+- 4,000 files with one to three runs sent again, as copies or packed into other record lengths, with clock
+  jitter and in any order. None showed a false gap or too many overlaps, and the overlaps covered the repeated
+  time. With `-t`, that was only compared from seven samples inside or outside a repeat's ends.
+- A file that's removed, renamed over, appended to or emptied while it's read. What's appended isn't read.
+  Emptying it gives exit code 2, though the message is only "it's busy".
+- Pairs of cut records before a whole one, which was always found. A full SEED volume, alone and after a record.
+- `-c` on both sides of the command, patterns that look like options, repeated options, and file names that
+  aren't UTF-8 or go through a link and `..`.
+- Standard input that's closed, non-blocking or already partly read, non-blocking output, a full or closed
+  standard error, both outputs in one file, and three signals.
+- Speed on files of ten sizes around the 2 MiB look-ahead, and on pipes fed 512 bytes at a time. Each took under
+  a second for 200 MB. The month of twelve channels, 15 GB, took 84 s.
+
 ## 2027-01-06, at 6f95bdb
 One bug was found.
 
