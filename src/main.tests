@@ -315,6 +315,104 @@ test "samples that only look like the start of a header are samples" with scenar
   })
 }
 
+// Read as a fixed header, the first record's last samples link to the second's blockette.
+test "quiet samples are read, whichever record comes first" with scenarios {
+  plan = Plan { factor: 56, size_exponent: 9 }.little()
+  samples = List.filled(99, i32(50)) + [40, 52, 77, 61, 45, 38, 20, 12, 0, 25, 60, 85, 98]
+  (a, b) =
+    (Plan { ..plan, samples }, Plan { ..plan, second: 2, samples: List.filled(112, i32(50)) })
+  with_tool(() => {
+    write_file("a", file_of(each([a, b], [b, a])))
+    found = run_command("gaps a")
+    expect found.exit_code == 0 and found.stderr == ""
+    expect report_rows(found) == [
+      "XX.DEMO.00.BHZ stretch 12:00:00.000000Z 12:00:04.000000Z 4.000000s 56Hz, 224 samples, 2 records",
+      "1 channel, 1 stretch, 0 gaps, 0 overlaps",
+    ]
+  })
+}
+
+test "quiet samples are read before a record of any channel or encoding, even a cut one"
+    with scenarios {
+  short = List.filled(203, i32(50))
+    + [68]
+    + List.filled(8, i32(50))
+    + [12, 30, 50, 10]
+    + List.filled(6, i32(50))
+    + [120, 96]
+  wide = List.filled(60, i32(20))
+    + [50, 68, 20, 20, 20, 1, 20, 0, 20, 20, 20, 0, -5]
+    + List.filled(39, i32(20))
+  quiet = each(Plan { size_exponent: 9, samples: short, encoding: 1 }.little(), Plan {
+    size_exponent: 9,
+    samples: wide,
+  })
+
+  next = Plan { ..quiet, channel: "LOG", encoding: each(quiet.encoding, 0), samples: [50] }.bytes()
+  with_tool(() => {
+    write_file("alone", quiet.bytes())
+    write_file("whole", quiet.bytes() + next)
+    write_file("cut", quiet.bytes() + next[..56])
+    stdout = run_command("dump alone").stdout
+    expect stdout.lines().size == quiet.samples.size
+    expect run_command("dump -c '*Z' whole") == CommandResult { stdout }
+    expect run_command("dump -c '*Z' cut") == CommandResult {
+      exit_code: 3,
+      stdout,
+      stderr: "mseed: cut: bytes 512 to 567: damaged: the record is cut short\n",
+    }
+  })
+}
+
+// Returns a spacious record that's filled by 41 s at 96 Hz. Its last samples spell a fixed header,
+// whose chain of blockettes is whole if another such record follows.
+fn quiet_and_spacious(second: u8) -> List<u8> {
+  var bytes = spacious(second, [0; 16])
+  bytes.store_be16(30, 3936)
+  bytes.store_be16(32, 96)
+  bytes.store_be32(32_848, 0)
+  samples = List.filled(3924, u32(20)) + [50, 0x4400, 20, 20, 20, 1, 20, 0, 20, 20, 20, 96]
+  for index, sample in samples { bytes.store_be32(49_792 + 4 * index, sample) }
+  bytes
+}
+
+test "a run of quiet records is complete, even before a log" with scenarios {
+  var log = spacious(0, [0; 16]).replace("BHZ", "LOG")
+  log[52] = 0  // the encoding
+  log.store_be32(32_848, 0)
+  stdout = """
+    XX.STA.00.BHZ    stretch  2048-03-01T00:00:00.000000Z  2048-03-01T00:01:22.000000Z     82.000000s  96Hz, 7,872 samples, 2 records
+    1 channel, 1 stretch, 0 gaps, 0 overlaps
+
+    """
+  with_tool(() => {
+    write_file("quiet", quiet_and_spacious(0) + quiet_and_spacious(41) + log)
+    expect run_command("gaps -c '*Z' quiet") == CommandResult { stdout }
+    expect run_command("gaps quiet") == CommandResult {
+      exit_code: 3,
+      stdout: "{stdout}{left_out}\n",
+      stderr: "mseed: quiet: bytes 131072 to 196607: unsupported: sample encoding 0 (ASCII text)\n",
+    }
+
+    expect run_command("coverage --csv --from 2048-03-01 --to 2048-03-01T00:01:22 -c '*.BH?' quiet")
+      == CommandResult {
+        stdout: csv_of([
+          `XX.STA.00.BHZ,2048-03-01T00:00:00.000000Z,2048-03-01T00:01:22.000000Z,82.000000,0.000000,0,100.00`,
+        ]),
+      }
+  })
+}
+
+test "a header across a cut record's end still counts, if none begins at that end" with scenarios {
+  next = spacious(4, [0, 0, 0, 5, 0, 0, 0, 6, 0, 0, 0, 7, 0, 0, 0, 8])
+  with_tool(() => {
+    write_file("cut", spacious(0, [0; 16])[..65_516] + next)
+    dumped = run_command("dump cut")
+    expect dumped.exit_code == 3 and values(dumped) == [5, 6, 7, 8]
+    expect dumped.stderr == "mseed: cut: bytes 0 to 65515: {inside}\n"
+  })
+}
+
 test "a file that isn't miniSEED 2 is named for what it is" with scenarios {
   var volume = copy "000001V 0100018 2.408~~~~~".bytes
   volume.grow_to(256, ' ')
