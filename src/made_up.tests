@@ -24,7 +24,7 @@ pub data Plan {
   first_blockette: Int = 48,  // The samples start 16 bytes later.
 }
 
-fn number(value: Int, width: Int, is_little: Bool) -> List<u8> {
+pub fn number(value: Int, width: Int, is_little: Bool) -> List<u8> {
   lowest_first = List.filled_by(width, index => u8.wrap(value >> (8 * index)))
   if is_little { lowest_first } else { lowest_first.reversed() }
 }

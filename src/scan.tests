@@ -176,6 +176,65 @@ test "just the records that were written whole are found, however many were cut"
   expect found == whole
 }
 
+// Bytes in a record that can be misread once other records follow it.
+type Decoy =
+  | nothing
+  | header(place: u16, skips_one: Bool)     // a fixed header whose first blockette is past the end
+  | blockette(place: u16, skips_one: Bool)  // one whose chain goes on past the end
+  | other_order(Exponent)                   // a blockette 1000 for the header's other byte order
+
+data Decoyed { is_little: Bool, is_steim: Bool, decoy: Decoy }
+type Decoys = List<Decoyed> where it.size <= 6
+
+// Returns 1,024 bytes with a date that exists in both byte orders. The first blockette is at byte
+// 513, or at 258 for the other order.
+fn Decoyed.bytes(self) -> List<u8> {
+  plan = Plan {
+    year: 2056,
+    day: 1,
+    size_exponent: 10,
+    first_blockette: 513,
+    encoding: if @is_steim { 11 } else { 3 },
+    is_header_little: @is_little,
+  }
+
+  var bytes = plan.bytes()
+  match @decoy {
+    :nothing => {}
+    :header(place, skips_one) | :blockette(place, skips_one) => {
+      at = 972 - Int(place) % 400
+      link = (if skips_one { 2048 } else { 1024 }) + 513 - at
+      first_blockette = if @decoy is :header(_, _) { link } else { 48 }
+      bytes[at..at + 52].copy_from(concat([
+        Plan { ..plan, first_blockette, samples: [] }.bytes()[..48],
+        made_up.number(100, 2, @is_little),
+        made_up.number(link, 2, @is_little),
+      ]))
+    }
+    :other_order(exponent) => {
+      bytes[258..265].copy_from(made_up.number(1000, 2, not @is_little) + [0, 0, 10, 0, exponent])
+    }
+  }
+
+  bytes
+}
+
+test "records that are read alone are read the same when they're joined" (drawn: Decoys) {
+  whole = drawn
+    .map(record => record.bytes())
+    .filter(bytes => { pieces(bytes) is [(_, none | some(:unsupported(_)))] })
+
+  expect whole.size >= drawn.count(record => record.decoy is not :other_order(_))
+  expect pieces(whole.flat_map(bytes => bytes)) == whole.flat_map(bytes => pieces(bytes))
+}
+
+test "the records after one don't change its byte order" {
+  is_little = each(false, true)
+  record = Decoyed { is_little, is_steim: false, decoy: :other_order(11) }.bytes()
+  expect pieces(record) == [(1024, none)]
+  expect pieces(record + record + record) == [(1024, none), (1024, none), (1024, none)]
+}
+
 // A control header's numbers may be padded with zeros or with spaces.
 expect other_format("000001V  10  18 2.408~~~") == :full_seed
 
