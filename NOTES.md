@@ -19,7 +19,8 @@
    is then never called complete. Only the sound records of channels that I didn't choose are passed over.
 6. No file, however damaged, crashes or hangs the command, and no file is ever changed.
 7. When a cut record is followed by another's header and blockettes, none of its samples reach me, and my
-   data isn't called complete.
+   data isn't called complete. A header that runs on into a record which begins just where the cut one
+   should end is only a scrap, even if it was real.
 8. Every sound record with no other inside it is still found, whatever was cut before it.
 9. A channel's covered and missing time add up to the window, missing time never has data in it, and I
    only see 100.000%, or 100.00 in the CSV, when nothing is missing.
@@ -29,6 +30,8 @@
 12. The CSV gives me the same channels, covered time and exit code as the ordinary report.
 13. With `--csv`, standard output is nothing but CSV with seven fields in each line, whatever my files and
     patterns are.
+14. Records that are each read without damage alone are all read when I join them whole into one file, in
+    any order.
 
 ## Other rules
 - A channel is its network, station, location and channel codes. The quality letter doesn't divide it.

@@ -1,17 +1,28 @@
 // The proof that a record is judged as it is alone when another follows it. There's no code here.
 import ./byte_order { ByteOrder }
+import ./cuts
 import ./header
 import ./manual
-import ./scan { Piece, has_head_at, next_piece }
+import ./records
+import ./scan { Piece, first_piece, has_head_at, in_view, next_piece }
 
-// The window begins with a record of this size, and then another's head. If the first is sound in
-// both byte orders, its header has to point to this one.
+// Whether the window begins with a record of this size, and then another's head. If the first is
+// sound in both byte orders, its header has to point to this one.
+pub spec fn is_joined(window: [u8], size: Int, order: ByteOrder) -> Bool {
+  48 <= size <= window.size <= 1 << 48
+    and has_head_at(window, size)
+    and manual.is_sound(window[..size], order)
+    and manual.has_size(window[..size], order, size)
+    and (header.shows_order(window, order) or not manual.is_sound(window, order.other()))
+}
+
 pub proof fn a_joined_record_is_judged_alone(window: [u8], size: Int, order: ByteOrder) {
-  require 48 <= size <= window.size <= 1 << 48, has_head_at(window, size)
-  require manual.is_sound(window[..size], order)
-  require not manual.is_within(window[..size], order, size - 1)
-  require header.shows_order(window, order) or not manual.is_sound(window, order.other())
+  require is_joined(window, size, order)
   claim are_alike(next_piece(window), next_piece(window[..size]))
+
+  the_same_bytes_are_in_view(window, size, order)
+  what_is_read_joined_is_read_alone(window, size, order)
+  all_that_is_read_alone_is_in_view(window, size, order)
 }
 
 // A record's length and byte order settle the rest, by the claims of `next_piece`.
@@ -21,4 +32,51 @@ spec fn are_alike(a: Piece, b: Piece) -> Bool {
     :unsupported(_, _) => b.finding is :unsupported(_, _)
     :damaged(_) => b.finding is :damaged(_)
   }
+}
+
+proof fn the_same_bytes_are_in_view(window: [u8], size: Int, order: ByteOrder) {
+  require is_joined(window, size, order)
+  claim in_view(window) == in_view(window[..size])
+
+  cuts.a_prefix_has_the_same_head(window, size, order)
+  cuts.a_prefix_has_the_same_head(window, size, order.other())
+  prove header.likelier_order(window) == header.likelier_order(window[..size])
+}
+
+proof fn what_is_read_joined_is_read_alone(window: [u8], size: Int, order: ByteOrder) {
+  require is_joined(window, size, order)
+  claim first_piece(window).finding is :damaged(_)
+    or are_alike(first_piece(window), first_piece(window[..size]))
+
+  it_is_decoded_alike(window, size, order)
+  cuts.a_prefix_shows_nothing_new(window, size)
+}
+
+proof fn it_is_decoded_alike(window: [u8], size: Int, order: ByteOrder) {
+  require is_joined(window, size, order)
+  claim records.read_record(window) returns joined
+    and records.read_record(window[..size]) returns alone
+    and joined.header_order == order
+    and alone.header_order == order
+    and joined.layout.record_size == size
+    and alone.layout.record_size == size
+    and (joined.content is :unsupported(_)) == (alone.content is :unsupported(_))
+
+  cuts.a_prefix_has_the_same_head(window, size, order)
+  cuts.a_prefix_has_the_same_head(window, size, order.other())
+  prove manual.is_sound(window, order)
+  prove header.shows_order(window[..size], order)
+    or not manual.is_sound(window[..size], order.other())
+  if records.read_record(window[..size]) returns alone {
+    prove alone.header_order == order
+    cuts.a_prefix_has_the_same_record(window, size, alone)
+  }
+}
+
+proof fn all_that_is_read_alone_is_in_view(window: [u8], size: Int, order: ByteOrder) {
+  require is_joined(window, size, order)
+  claim first_piece(window[..size]).finding is :damaged(_)
+    or in_view(window[..size]) == window[..size]
+
+  cuts.a_prefix_has_the_same_head(window, size, order.other())
 }

@@ -104,6 +104,13 @@ pub spec fn is_within(bytes: [u8], order: ByteOrder, room: Int) -> Bool {
     and (1 << Int(bytes[at + 6])) <= room
 }
 
+// Whether blockette 1000 gives the record just this length.
+pub spec fn has_size(bytes: [u8], order: ByteOrder, size: Int) -> Bool {
+  require bytes.size >= 48
+
+  is_within(bytes, order, size) and not is_within(bytes, order, size - 1)
+}
+
 // Whether the bytes begin with a record's head, which is its fixed header and its whole chain of
 // blockettes, and that has nothing impossible in it. The rest of the record needn't be there.
 pub spec fn has_sound_head(bytes: [u8], order: ByteOrder) -> Bool {

@@ -145,6 +145,19 @@ fn read_in_order(bytes: [u8], order: ByteOrder) -> Record fails Damage {
   }
 }
 
+// Returns the length of the record that the bytes begin with, if it's sound in this order.
+pub fn size_in_order(bytes: [u8], order: ByteOrder) -> Size? {
+  require bytes.size >= header_size
+  claim (result is not none) == manual.is_sound(bytes, order)
+  claim if result is some(size) {
+    manual.has_size(bytes, order, size) and header_size <= size <= bytes.size
+  }
+
+  if not header.has_signature(bytes) { return none }
+  head = read_head(bytes, order, room: bytes.size) catch _ { return none }
+  head.chain.layout.record_size
+}
+
 // Whether the bytes begin with a record that's sound, or would be if they went on. Its fixed header
 // and its chain of blockettes have to be there.
 pub inline fn has_head(bytes: [u8]) -> Bool {

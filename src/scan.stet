@@ -1,5 +1,7 @@
 // Divides a file into records and the parts that can't be used, and finds its footing after damage.
 import ./blockettes { max_record_size }
+import ./byte_order { ByteOrder }
+import ./cuts
 import ./header { header_size }
 import ./manual
 import ./problems { Damage, Unsupported }
@@ -27,7 +29,7 @@ pub fn other_format(file: [u8]) -> Unsupported? {
 fn is_number(field: [u8]) -> Bool { field.trim_chars(" ").parse_digits(10) is not none }
 
 // Whether a sound record starts at this offset, whatever its encoding.
-spec fn has_record_at(window: [u8], at: Int) -> Bool {
+pub spec fn has_record_at(window: [u8], at: Int) -> Bool {
   opaque
   0 <= at
     and at + header_size <= window.size <= 1 << 48
@@ -42,8 +44,108 @@ pub spec fn has_head_at(window: [u8], at: Int) -> Bool {
     and (manual.has_sound_head(window[at..], :big) or manual.has_sound_head(window[at..], :little))
 }
 
+// Whether the window begins with a sound record, and another's head begins just at its end.
+pub spec fn has_join_at(window: [u8], end: Int) -> Bool {
+  has_head_at(window, end) and any order: ByteOrder {
+    manual.is_sound(window, order) and manual.has_size(window, order, end)
+  }
+}
+
+// Whether what starts at this offset of a record could only be a head by running on into the next.
+pub spec fn is_scrap(window: [u8], at: Int) -> Bool {
+  any end in at + 1..window.size {
+    has_join_at(window, end) and not has_head_at(window[..end], at)
+  }
+}
+
+spec fn is_unsupported(bytes: [u8], size: Int) -> Bool {
+  records.read_record(bytes) returns record
+    and record.content is :unsupported(_)
+    and size == record.layout.record_size
+}
+
 // Says what the window begins with, and how many bytes that takes up.
 pub fn next_piece(window: [u8]) -> Piece {
+  require not window.is_empty()
+  claim never panics
+  claim terminates
+  claim 1 <= result.size <= window.size
+
+  // A record is passed on as it's written, and only if its samples can be used.
+  claim if result.finding is :record(record) {
+    has_record_at(window, 0)
+      and record.is_in(window)
+      and record.channel == header.channel_name(window)
+      and record.content is not :unsupported(_)
+      and result.size == record.layout.record_size
+  }
+
+  // No other record is lost in damage or taken for samples, whether it's whole or cut short, unless
+  // its head is a scrap.
+  claim every at in 1..result.size {
+    if has_head_at(window, at) or has_record_at(window, at) { is_scrap(window, at) }
+  }
+
+  // A sound record is only called damaged if another starts inside it.
+  claim if not has_record_at(window, 0) {
+    result.finding is :damaged(_)
+  } else if result.finding is :damaged(_) {
+    has_head_at(window, result.size)
+      and records.read_record(in_view(window)) returns record
+      and result.size < record.layout.record_size
+  }
+
+  claim if result.finding is :unsupported(channel, _) {
+    (is_unsupported(window, result.size) or is_unsupported(in_view(window), result.size))
+      and channel == header.channel_name(window)
+  }
+
+  piece = first_piece(window)
+  if piece.finding is not :damaged(_) { return piece }
+
+  // Fewer bytes can't show a head that these don't, so only damage needs a second look.
+  view = in_view(window)
+  alone = first_piece(view)
+  proof cuts.a_prefix_shows_nothing_new(window, view.size)
+  prove if alone.finding is :record(record) { record.is_in(window) } by {
+    if alone.finding is :record(found) {
+      cuts.a_prefix_has_the_same_record(window, view.size, found)
+    }
+  }
+
+  alone
+}
+
+// Returns the bytes that the window's first record is judged by. If another's head begins just at
+// its end, they stop there, so that what follows can't make its samples pass for a head.
+pub fn in_view(window: [u8]) -> [u8] {
+  claim result.size <= window.size and result == window[..result.size]
+  claim result.size == window.size
+    or (result.size >= header_size and has_join_at(window, result.size))
+  claim has_record_at(result, 0) == has_record_at(window, 0)
+
+  if window.size < header_size { return window }
+
+  // What follows could also make it sound, and longer, in the order that's tried first.
+  likelier = header.likelier_order(window)
+  view = until_next_head(window, likelier)
+  proof cuts.a_prefix_has_the_same_head(window, view.size, likelier.other())
+  proof cuts.a_prefix_shows_nothing_new(window, view.size)
+  until_next_head(view, likelier.other())
+}
+
+fn until_next_head(window: [u8], order: ByteOrder) -> [u8] {
+  require window.size >= header_size
+  claim result.size == window.size
+    or (result.size >= header_size and manual.is_sound(result, order))
+
+  size = records.size_in_order(window, order) else return window
+  proof cuts.only_the_head_matters(window, window[..size], order)
+  if records.has_head(window[size..]) { window[..size] } else { window }
+}
+
+// Judges the window as if the file ended with it.
+pub fn first_piece(window: [u8]) -> Piece {
   require not window.is_empty()
   claim never panics
   claim terminates

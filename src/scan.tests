@@ -100,6 +100,24 @@ test "a record counts if only its first byte is inside another" {
     == [(255, :damaged(:runs_into_next)), (56, :damaged(:cut_short))]
 }
 
+test "a real header is a scrap if it runs on into a record that begins at the cut one's end" {
+  inner = Plan { extra_micros: 3 }.bytes()
+  next = Plan { channel: "LOG", encoding: each(3, 0) }.bytes()
+
+  // Its head has 64 bytes, and any bytes will do for the last four.
+  for kept in 1..=128 {
+    cut = good()[..256 - kept] + inner[..kept]
+    expect pieces(cut + next)[0]
+      == if kept < 64 { (256, none) } else { (256 - kept, :damaged(:runs_into_next)) }
+    expect pieces(cut + next[..56])[0] == pieces(cut)[0]
+
+    // With less than a head after it, the header counts.
+    if kept >= 60 {
+      expect pieces(cut + next[..55])[0] == (256 - kept, :damaged(:runs_into_next))
+    }
+  }
+}
+
 test "a cut record that couldn't be sound is still samples, and alone it's still cut short" {
   inner = each(
     Plan { year: 0, day: 1, correction: -2_000_000_000 },
