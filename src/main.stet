@@ -146,6 +146,10 @@ fn print_summary(counts: Str, reading: Reading) {
 }
 
 fn main() -> u8 {
+  // The output is checked after the last of it, and the exit code is 101 just if any was lost.
+  claim before Console.print(_) { Stdout.flush never called }
+  claim last Stdout.flush() returned flushed and (result == 101) == (flushed is :failed(_))
+
   // Once the command line is accepted, the files are read, and the exit code is 2 or 3 just if a
   // problem was reported.
   claim after cli.read(_, _, _, _, _) returned _ { inputs.each_record called }

@@ -129,11 +129,3 @@ failed = subprocess.run([os.environ["PROGRAM"], "gaps", "-"], stdin=theirs, capt
                         timeout=120)
 assert failed.returncode == 2 and failed.stderr.startswith(b"mseed: -: ")
 assert failed.stdout.endswith(b"Some input couldn't be used, and is left out above.\n")
-
-# A full disk is reported, even when there's a gap or a short channel to report too.
-LOST = "The program couldn't write its standard output."
-for command in (("gaps",), (*window, "--csv")):
-    with open("/dev/full", "wb") as full:
-        done = subprocess.run([os.environ["PROGRAM"], *command, "big.mseed", "later.mseed"], stdout=full,
-                              stderr=subprocess.PIPE, text=True, timeout=120)
-    assert (done.returncode, done.stderr) == (101, LOST + "\n"), (command, done)
