@@ -32,6 +32,7 @@
     patterns are.
 14. Records that are each read without damage alone are all read when I join them whole into one file, in
     any order.
+15. If any of my report couldn't be written, I'm told so, whatever the data holds.
 
 ## Other rules
 - A channel is its network, station, location and channel codes. The quality letter doesn't divide it.

@@ -145,17 +145,11 @@ fn print_summary(counts: Str, reading: Reading) {
   if reading is not :whole { Console.print(left_out) }
 }
 
-fn main() -> u8 {
-  // The output is checked after the last of it, and the exit code is 101 just if any was lost.
-  claim before Console.print(_) { Stdout.flush never called }
-  claim last Stdout.flush() returned flushed and (result == 101) == (flushed is :failed(_))
-
+fn run() -> u8 {
   // Once the command line is accepted, the files are read, and the exit code is 2 or 3 just if a
   // problem was reported.
   claim after cli.read(_, _, _, _, _) returned _ { inputs.each_record called }
   claim if inputs.each_record called { (result >= 2) == inputs.complain called }
-  claim never uses files except [files.read]
-  claim never uses programs
 
   arguments = cli.read<Arguments>("mseed") catch e { return cli.report(e) }
   patterns = arguments.patterns
@@ -164,5 +158,33 @@ fn main() -> u8 {
     :dump(files) => dump(files, patterns)
     :gaps(files, options) => gaps(files, patterns, options)
     :coverage(files, options) => cover(files, patterns, options)
+  }
+}
+
+const lost_output = "The program couldn't write its standard output."
+
+fn main() -> u8 {
+  // The output is checked after the last of it. If any was lost, that comes before all else.
+  claim before Console.print(_) { Stdout.flush never called }
+  claim last Stdout.flush() returned flushed and match flushed {
+    :done => last run() returned code and result == code and result != 101
+    :failed(:closed) => result == 141
+    :failed(_) =>
+      result == 101 and last io.print_error(message) returned _ and message == lost_output
+  }
+
+  claim never uses files except [files.read]
+  claim never uses programs
+
+  code = run()
+
+  // The runtime would only tell of lost output if the code were 0.
+  match Stdout.flush() {
+    :done => code
+    :failed(:closed) => 141  // A closed pipe only gets this far if SIGPIPE is ignored.
+    :failed(_) => {
+      io.print_error(lost_output)
+      101
+    }
   }
 }

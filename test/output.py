@@ -3,6 +3,7 @@
 import os
 import pathlib
 import resource
+import signal
 import subprocess
 import time
 
@@ -18,6 +19,7 @@ pathlib.Path("holes").write_bytes(b"".join(made_up.record(second, [0]) for secon
 
 
 def run(arguments, stdout, prepare=None):
+    """SIGPIPE and SIGXFSZ stay ignored, as Python has them."""
     return subprocess.run([os.environ["PROGRAM"], *arguments], stdout=stdout, stderr=subprocess.PIPE,
                           preexec_fn=prepare, restore_signals=False, text=True, timeout=120)
 
@@ -42,8 +44,12 @@ def check(arguments):
     reader, writer = os.pipe()
     os.close(reader)
     done = run(arguments, writer)
-    os.close(writer)
     assert done.returncode == 141 and LOST not in done.stderr, done
+
+    # A shell shows this as 141 too.
+    done = run(arguments, writer, lambda: signal.signal(signal.SIGPIPE, signal.SIG_DFL))
+    assert done.returncode == -signal.SIGPIPE and LOST not in done.stderr, done
+    os.close(writer)
     return usual.returncode
 
 
