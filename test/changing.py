@@ -19,9 +19,9 @@ def version(short):
 first, second = version(1990), version(5)
 
 
-def dump_during(change):
+def dump_during(change, contents=first):
     """Makes the change once `dump` has begun. It can't get far, since its output isn't being read."""
-    day.write_bytes(first)
+    day.write_bytes(contents)
     os.utime(day, (1_000_000_000, 1_000_000_000))
     with subprocess.Popen([os.environ["PROGRAM"], "dump", "day"], bufsize=0, stdout=subprocess.PIPE,
                           stderr=subprocess.PIPE) as child:
@@ -36,4 +36,43 @@ def write(mode, contents):
         file.write(contents)
 
 
-assert dump_during(lambda: write("r+b", second))[:2] == (2, CHANGED)
+def replace(contents):
+    pathlib.Path("new").write_bytes(contents)
+    os.rename("new", day)
+
+
+reported = {
+    "overwritten": lambda: write("r+b", second),
+    "emptied and written again": lambda: write("wb", second),
+    "overwritten and then removed": lambda: (write("r+b", second), day.unlink()),
+    "emptied": lambda: os.truncate(day, 0),
+    "cut by a record": lambda: os.truncate(day, len(first) - 4096),
+    "cut by a byte": lambda: os.truncate(day, len(first) - 1),
+    "given an earlier time": lambda: os.utime(day, (999_999_998, 999_999_998)),
+}
+for name, change in reported.items():
+    assert dump_during(change)[:2] == (2, CHANGED), name
+
+# All of a small file has been read ahead by then, so no read comes up short.
+assert dump_during(lambda: os.truncate(day, 4096), first[:1 << 20])[:2] == (2, CHANGED)
+
+unchanged = dump_during(lambda: None)
+assert unchanged[:2] == (0, "") and unchanged[2].count(b"\n") == 199_910
+harmless = {
+    "appended to": lambda: write("ab", record(2000, [1])),
+    "removed": day.unlink,
+    "renamed": lambda: day.rename("old"),
+    "replaced": lambda: replace(second),
+    "replaced by a shorter file": lambda: replace(second[:4096]),
+    "given another mode": lambda: day.chmod(0o600),
+}
+for name, change in harmless.items():
+    assert dump_during(change) == unchanged, name
+
+# A named pipe keeps its size and gets a new time as it's written, but isn't a regular file.
+os.mkfifo("pipe")
+os.utime("pipe", (1_000_000_000, 1_000_000_000))
+with subprocess.Popen([os.environ["PROGRAM"], "gaps", "pipe"], stdout=subprocess.PIPE) as child:
+    pathlib.Path("pipe").write_bytes(first)
+    assert child.communicate(timeout=120)[0].endswith(b"1 channel, 2 stretches, 1 gap, 0 overlaps\n")
+assert child.returncode == 1
