@@ -33,6 +33,8 @@
 14. Records that are each read without damage alone are all read when I join them whole into one file, in
     any order.
 15. If any of my report couldn't be written, I'm told so, whatever the data holds.
+16. A named regular file that has shrunk by the end of its reading, or has the same size and another
+    modification time, is never called complete.
 
 ## Other rules
 - A channel is its network, station, location and channel codes. The quality letter doesn't divide it.
@@ -75,3 +77,5 @@
   If one was appended to another file, what isn't a miniSEED 2 record in it is reported as damage.
 - If a read fails partway, that's reported, and the last megabytes before it may not be. Nor is a run of
   damaged or unsupported bytes that hadn't ended.
+- A file that's only touched while it's read counts as changed. What was read of a changed file is still in
+  the report, though the last line says that some input is left out.

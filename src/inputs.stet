@@ -66,8 +66,12 @@ pub fn each_record(
   var worst = Reading.whole, choice = Choice(patterns)
   for file in files {
     name = printf.replace_control_chars(file.text())
-    reading = read_file(io.reader_or_stdin(file.path()), name, edit choice, visit) catch e {
-      complain(name, "{e.reason}")
+    reading = (if file.path() is some(path) {
+      read_named_file(path, name, edit choice, visit)
+    } else {
+      read_file(io.stdin(), name, edit choice, visit)
+    }) catch e {
+      complain(name, if e.reason is :changed { "changed while it was read" } else { "{e.reason}" })
       Reading.failed
     }
 
@@ -84,6 +88,43 @@ pub fn Outcome.report_unmatched(self) -> Reading {
   }
 
   if @reading is :whole and not @unmatched.is_empty() { :partial } else { @reading }
+}
+
+// Fails with `changed` if what was read may be a mixture of two versions. It asks the open file and
+// not its path, which may have been removed or given to another file meanwhile.
+fn read_named_file(
+  path: Path,
+  name: Str,
+  edit choice: Choice,
+  visit: fn(Record, Place),
+) -> Reading {
+  // A regular file only passes if it's longer after the reading, or has the size and time it had.
+  claim before read_file(_, _, _, _) { io.File.stat returned _ }
+  claim after read_file(_, _, _, _) returned _ { io.File.stat called }
+  claim if succeeds {
+    last io.File.stat(_) returned latest and every io.File.stat(_) returned earlier {
+      earlier.kind is not :file
+        or latest.size > earlier.size
+        or (latest.size == earlier.size and latest.modified == earlier.modified)
+    }
+  }
+
+  file = io.open(path)
+  opened = file.stat()
+  reading = read_file(file.reader(), name, edit choice, visit) catch e {
+    fail_if_overwritten(file, opened)  // A read fails if it finds that the file has shrunk.
+    fail e
+  }
+
+  fail_if_overwritten(file, opened)
+  reading
+}
+
+// Unlike `io.File.fail_if_changed`, this lets a file grow, as one does while it's being recorded.
+fn fail_if_overwritten(file: io.File, opened: io.Stat) {
+  now = file.stat()
+  is_rewritten = now.size == opened.size and now.modified != opened.modified
+  if opened.kind is :file and (now.size < opened.size or is_rewritten) { fail file.error(:changed) }
 }
 
 fn read_file(
