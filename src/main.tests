@@ -148,6 +148,19 @@ test "data is never called complete if part of it couldn't be used" with scenari
   })
 }
 
+test "records with no samples aren't complete data, though they're no problem" with scenarios {
+  stdout = "0 channels, 0 stretches, 0 gaps, 0 overlaps\n"
+  with_tool(() => {
+    write_file("idle", Plan { samples: [] }.bytes())
+    expect run_command("gaps idle") == CommandResult { exit_code: 1, stdout }
+    expect run_command("gaps -c '*Z' idle")
+      == CommandResult { exit_code: 3, stdout, stderr: "mseed: *Z: {no_match}\n" }
+    expect run_command("gaps idle absent").exit_code == 2
+    expect run_command("dump idle") == CommandResult {}
+    expect run_command("list idle").exit_code == 0
+  })
+}
+
 test "each run of a problem is reported once, and the rest is read" with scenarios {
   with_tool(() => {
     steim = Plan { encoding: 11 }
