@@ -78,11 +78,12 @@ fn dump(files: Files, patterns: [Pattern]) -> u8 {
 }
 
 fn gaps(files: Files, patterns: [Pattern], options: GapOptions) -> u8 {
-  // The exit code follows from the survey, which is made with the user's tolerance.
-  claim any Survey.report(_, used, _) returned totals {
+  // The exit code follows from the survey, which is made with the user's tolerance. Data is only
+  // complete if there is some.
+  claim any Survey.report(gathered, used, _) returned totals {
     (if options.tolerance is some(given) { used == :fixed(given) } else { used is :half_period })
-      and (if result == 0 { totals.is_continuous() })
-      and (if result == 1 { not totals.is_continuous() })
+      and (if result == 0 { gathered.by_channel.size > 0 and totals.is_continuous() })
+      and (if result == 1 { gathered.by_channel.size == 0 or not totals.is_continuous() })
   }
 
   var survey = Survey()

@@ -977,7 +977,8 @@ test "each byte is in one row or one problem, and the exit codes agree" (
     }) == samples
 
     has_break = lines.any(line => line is [_, "gap" | "overlap", ..])
-    expect found.exit_code == if not is_whole { 3 } else if has_break { 1 } else { 0 }
+    expect found.exit_code
+      == if not is_whole { 3 } else if has_break or samples == 0 { 1 } else { 0 }
     expect found.stderr == listed.stderr
     expect found.stdout.contains("Some input couldn't be used") == not is_whole
   })
