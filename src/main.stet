@@ -91,7 +91,7 @@ fn gaps(files: Files, patterns: [Pattern], options: GapOptions) -> u8 {
 
   totals = survey.report(tolerance_of(options.tolerance), line => Console.print(line))
   print_summary("{totals}", outcome.reading)
-  exit_code(outcome.report_unmatched(), totals.is_continuous())
+  exit_code(outcome.report_unmatched(), totals.channels > 0 and totals.is_continuous())
 }
 
 fn cover(files: Files, patterns: [Pattern], options: CoverageOptions) -> u8 {

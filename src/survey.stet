@@ -45,6 +45,7 @@ pub Totals is Shown {
 
 // Passes `print` a line for each stretch, gap and overlap, by channel and then by time.
 pub fn Survey.report(self, tolerance: Tolerance, print: fn(Str)) -> Totals {
+  claim result.channels == @by_channel.size
   claim if result.is_continuous() {
     every _, spans in @by_channel { is_complete(spans, tolerance) }
   } else {
