@@ -1,5 +1,5 @@
 // The proof that a record's head is recognized whatever follows it, so that a cut record is never
-// read with that head among its samples. There's no code here.
+// read with all of that head among its samples. There's no code here.
 import ./blockettes { chain_end, find }
 import ./byte_order { ByteOrder, unsigned }
 import ./manual
@@ -26,6 +26,19 @@ pub proof fn no_head_is_read_as_samples(window: [u8], at: Int, other: [u8], orde
 
   only_the_head_matters(other, window[at..], order)
   prove has_head_at(window, at)
+}
+
+// A sound record with no other inside it is never taken for a scrap, whatever was cut before it.
+pub proof fn no_sound_record_is_missed(window: [u8], at: Int, size: Int, order: ByteOrder) {
+  require 1 <= at, at + 48 <= window.size <= 1 << 48
+  require manual.is_sound(window[at..], order), manual.has_size(window[at..], order, size)
+  require every inside in at + 1..at + size { not has_head_at(window, inside) }
+  claim next_piece(window).size <= at
+
+  prove has_head_at(window, at)
+  prove every end in at + size..window.size { has_head_at(window[..end], at) } by {
+    only_the_head_matters(window[at..], window[..end][at..], order)
+  }
 }
 
 // So a sound head is just what "would be sound if the file went on" means.

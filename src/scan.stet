@@ -144,7 +144,7 @@ fn until_next_head(window: [u8], order: ByteOrder) -> [u8] {
   if records.has_head(window[size..]) { window[..size] } else { window }
 }
 
-// Judges the window as if the file ended with it.
+// Like `next_piece`, but every head in the window counts, even a scrap.
 pub fn first_piece(window: [u8]) -> Piece {
   require not window.is_empty()
   claim never panics
