@@ -1,11 +1,10 @@
 # Notes
 
 ## Open questions about the spec
-- **Should `--csv` show 100.00 for a channel that has time missing?** Rounding to the nearest hundredth
-  would, from 99.995% up, as when 4 seconds of a day or 2 minutes of a month are missing. Rule 9 comes
-  first, so just those shares show as 99.99.
-- **Should `--csv` keep a spreadsheet from taking a name for a formula?** For now a name is as in the
-  ordinary report, even a pattern that begins with `=`, `+`, `-` or `@`, or a channel that begins with `-`.
+- **Should the header at a record's end count if it's itself a scrap?** For now it does, since telling could
+  take the whole file. That only matters if a seeming header starts among a real one's header and
+  blockettes, runs on past that record's end, and lies just where the record before would end. If that one was
+  cut, rule 8 then gives way to rule 14. Rule 14 itself can fail only if that one is sound in both byte orders.
 
 ## Rules that must always hold
 1. Big-endian and little-endian copies of a recording give me the same samples and times. A copy that's
@@ -65,6 +64,7 @@
 - A pattern that matches nothing is named once, however often it's given. It doesn't make `gaps` say that
   some input couldn't be used.
 - Nothing is short of `--min 0`, even a pattern that matches nothing.
+- The CSV leaves a name as it is, even if a spreadsheet would take it for a formula.
 - A control character in a pattern, such as a line break, shows as U+FFFD, in the CSV too. There a name
   that begins with a byte-order mark is also quoted.
 - A record is 64 bytes to 1 MiB long, and its times lie in the years 0 to 9999. Any other is damaged.
