@@ -25,7 +25,6 @@ pub proof fn no_head_is_read_as_samples(window: [u8], at: Int, other: [u8], orde
   claim next_piece(window).size <= at or is_scrap(window, at)
 
   only_the_head_matters(other, window[at..], order)
-  prove has_head_at(window, at)
 }
 
 // A sound record with no other inside it is never taken for a scrap, whatever was cut before it.
@@ -67,7 +66,6 @@ pub proof fn a_prefix_has_the_same_head(bytes: [u8], size: Int, order: ByteOrder
     if chain_end(prefix, order, first, 48) is some(last) {
       chain_lies_within(prefix, order, first, 48)
       chains_agree(prefix, bytes, order, first, 48, last)
-      only_the_head_matters(prefix, bytes, order)
     }
   }
 }
@@ -85,7 +83,6 @@ pub proof fn a_prefix_shows_nothing_new(window: [u8], size: Int) {
   claim every at in 0..size {
     if has_head_at(window[..size], at) { has_head_at(window, at) }
   } by {
-    prove window[..size][at..] == window[at..][..size - at]
     a_prefix_has_the_same_head(window[at..], size - at, :big)
     a_prefix_has_the_same_head(window[at..], size - at, :little)
   }
