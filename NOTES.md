@@ -1,38 +1,30 @@
 # Notes
 
-## Open questions about the spec
-- **Should the header at a record's end count if it's itself a scrap?** For now it does, since telling could
-  take the whole file. That only matters if a seeming header starts among a real one's header and
-  blockettes, runs on past that record's end, and lies just where the record before would end. If that one was
-  cut, rule 8 then gives way to rule 14. Rule 14 itself can fail only if that one is sound in both byte orders.
-
 ## Rules that must always hold
 1. Big-endian and little-endian copies of a recording give me the same samples and times. A copy that's
    refused for what its samples spell doesn't make the other byte order's copy refused.
 2. The header's time correction counts once: it's added if its flag says that it hasn't been
    applied, and never otherwise.
 3. I'm told of a gap or an overlap just when a corrected start misses the expected time by more than
-   my tolerance, and a reported gap never has data in it.
-4. The order of my files, and of the records in them, doesn't change the stretches, gaps or overlaps.
-5. Nothing is dropped silently. What can't be read is reported as damaged or unsupported, and my data
-   is then never called complete. Only the sound records of channels that I didn't choose are passed over.
+   my tolerance. Neither a reported gap nor missing time ever has data in it.
+4. The order of my files, and of the records in them, doesn't change the stretches, gaps, overlaps or
+   coverage. Nor do repeated records change coverage, even where they make `gaps` report one more gap.
+5. Nothing is dropped silently, whichever channels I choose. What can't be read is reported as damaged or
+   unsupported, and my data is then never called complete. Only the sound records of channels that I didn't
+   choose are passed over, and that never changes the answer for a chosen one.
 6. No file, however damaged, crashes or hangs the command, and no file is ever changed.
 7. When a cut record is followed by another's header and blockettes, none of its samples reach me, and my
    data isn't called complete. A header that runs on into a record which begins just where the cut one
    should end is only a scrap, even if it was real.
-8. Every sound record with no other inside it is still found, whatever was cut before it.
-9. A channel's covered and missing time add up to the window, missing time never has data in it, and I
-   only see 100.000%, or 100.00 in the CSV, when nothing is missing.
-10. Neither repeated records nor the order of my files changes a channel's coverage, even where a repeat
-    makes `gaps` report one more gap.
-11. Choosing channels never hides damage, or changes the answer for a chosen channel.
-12. The CSV gives me the same channels, covered time and exit code as the ordinary report.
-13. With `--csv`, standard output is nothing but CSV with seven fields in each line, whatever my files and
-    patterns are.
-14. Records that are each read without damage alone are all read when I join them whole into one file, in
-    any order.
-15. If any of my report couldn't be written, I'm told so, whatever the data holds.
-16. A named regular file that has shrunk by the end of its reading, or has the same size and another
+8. Every sound record with no other inside it is found, whatever was cut before it, and records that are
+   each read without damage alone are all read when I join them whole into one file, in any order. The one
+   exception is README.md's limit for a scrap that begins at a record's end.
+9. A channel's covered and missing time add up to the window, and I only see 100.000%, or 100.00 in the
+   CSV, when nothing is missing.
+10. With `--csv`, I get the same channels, covered time and exit code as in the ordinary report. Standard
+    output is then nothing but CSV with seven fields in each line, whatever my files and patterns are.
+11. If any of my report couldn't be written, I'm told so, whatever the data holds.
+12. A named regular file that has shrunk by the end of its reading, or has the same size and another
     modification time, is never called complete.
 
 ## Other rules
