@@ -4,7 +4,7 @@ import ./cuts
 import ./header
 import ./manual
 import ./records
-import ./scan { Piece, first_piece, has_head_at, in_view, next_piece }
+import ./scan { Piece, piece_counting_scraps, has_head_at, has_record_at, until_join, next_piece }
 
 // Whether the window begins with a record of this size, and then another's head. If the first is
 // sound in both byte orders, its header has to point to this one.
@@ -23,6 +23,8 @@ pub proof fn a_joined_record_is_judged_alone(window: [u8], size: Int, order: Byt
   the_same_bytes_are_in_view(window, size, order)
   what_is_read_joined_is_read_alone(window, size, order)
   all_that_is_read_alone_is_in_view(window, size, order)
+  it_is_decoded_alike(window, size, order)
+  prove has_record_at(window, 0) and has_record_at(window[..size], 0)
 }
 
 // A record's length and byte order settle the rest, by the claims of `next_piece`.
@@ -36,7 +38,7 @@ spec fn are_alike(a: Piece, b: Piece) -> Bool {
 
 proof fn the_same_bytes_are_in_view(window: [u8], size: Int, order: ByteOrder) {
   require is_joined(window, size, order)
-  claim in_view(window) == in_view(window[..size])
+  claim until_join(window) == until_join(window[..size])
 
   cuts.a_prefix_has_the_same_head(window, size, order)
   cuts.a_prefix_has_the_same_head(window, size, order.other())
@@ -45,8 +47,8 @@ proof fn the_same_bytes_are_in_view(window: [u8], size: Int, order: ByteOrder) {
 
 proof fn what_is_read_joined_is_read_alone(window: [u8], size: Int, order: ByteOrder) {
   require is_joined(window, size, order)
-  claim first_piece(window).finding is :damaged(_)
-    or are_alike(first_piece(window), first_piece(window[..size]))
+  claim piece_counting_scraps(window).finding is :damaged(_)
+    or are_alike(piece_counting_scraps(window), piece_counting_scraps(window[..size]))
 
   it_is_decoded_alike(window, size, order)
   cuts.a_prefix_shows_nothing_new(window, size)
@@ -75,8 +77,8 @@ proof fn it_is_decoded_alike(window: [u8], size: Int, order: ByteOrder) {
 
 proof fn all_that_is_read_alone_is_in_view(window: [u8], size: Int, order: ByteOrder) {
   require is_joined(window, size, order)
-  claim first_piece(window[..size]).finding is :damaged(_)
-    or in_view(window[..size]) == window[..size]
+  claim piece_counting_scraps(window[..size]).finding is :damaged(_)
+    or until_join(window[..size]) == window[..size]
 
   cuts.a_prefix_has_the_same_head(window, size, order.other())
 }

@@ -1044,7 +1044,7 @@ fn rows_for(report: Str) -> List<List<Text>> {
 fn micros_in(length: Str) -> Int { number(length.trim_suffix("s").replace(".", "")) }
 
 // What generated patterns are made of.
-const scraps: List<Text> = [
+const fragments: List<Text> = [
   "*",
   "*Z",
   "XX.",
@@ -1061,8 +1061,8 @@ const scraps: List<Text> = [
   "\u{feff}",
 ]
 
-type Scraps = List<u8> where 1 <= it.size <= 4
-type Wishes = List<Scraps> where it.size <= 4
+type Fragments = List<u8> where 1 <= it.size <= 4
+type Wishes = List<Fragments> where it.size <= 4
 type Starts = List<u8> where it.size <= 12
 
 test "the CSV has seven fields in each line, and agrees with the ordinary report" (
@@ -1076,7 +1076,7 @@ test "the CSV has seven fields in each line, and agrees with the ordinary report
     Plan { second: start / 3, channel: ["BHZ", "BHN", ",\"\n"][start % 3], factor: 3 }
   }))
 
-  patterns = wishes.map(wish => wish.map(index => scraps[index % scraps.size]).join(""))
+  patterns = wishes.map(wish => wish.map(index => fragments[index % fragments.size]).join(""))
   options = shlex.join(patterns.flat_map(pattern => ["-c", pattern[..]]))
   until = Time { micros: 1_709_294_400_000_001 + Int(end) * 1501 }  // up to 99 s after noon
   command = "coverage --from 2024-03-01T12:00:00 --to {until} --min {minimum % 101} {options} a"

@@ -1,4 +1,8 @@
 // Divides a file into records and the parts that can't be used, and finds its footing after damage.
+//
+// A record's *head* is its fixed header and its chain of blockettes. A head inside a record shows
+// that the record was cut, unless it's a *scrap*: one that's only whole if it runs on into another
+// head, which begins just at that record's end. Quiet samples can spell a scrap by chance.
 import ./blockettes { max_record_size }
 import ./byte_order { ByteOrder }
 import ./cuts
@@ -51,7 +55,7 @@ pub spec fn has_join_at(window: [u8], end: Int) -> Bool {
   }
 }
 
-// Whether what starts at this offset of a record could only be a head by running on into the next.
+// Whether a head at this offset of the window's first record would be a scrap.
 pub spec fn is_scrap(window: [u8], at: Int) -> Bool {
   any end in at + 1..window.size {
     has_join_at(window, end) and not has_head_at(window[..end], at)
@@ -64,21 +68,36 @@ spec fn is_unsupported(bytes: [u8], size: Int) -> Bool {
     and size == record.layout.record_size
 }
 
+// Whether the piece is what the window begins with. `view` is the part that it's judged by.
+spec fn Piece.describes(self, window: [u8], view: [u8]) -> Bool {
+  1 <= @size <= window.size and match @finding {
+    // A record is passed on as it's written, and only if its samples can be used.
+    :record(record) => has_record_at(window, 0)
+      and record.is_in(window)
+      and record.channel == header.channel_name(window)
+      and record.content is not :unsupported(_)
+      and @size == record.layout.record_size
+
+    :unsupported(channel, _) => has_record_at(window, 0)
+      and (is_unsupported(window, @size) or is_unsupported(view, @size))
+      and channel == header.channel_name(window)
+
+    // A sound record is only called damaged if another starts inside it.
+    :damaged(damage) => if has_record_at(window, 0) {
+      damage is :runs_into_next
+        and has_head_at(window, @size)
+        and records.read_record(view) returns record
+        and @size < record.layout.record_size
+    }
+  }
+}
+
 // Says what the window begins with, and how many bytes that takes up.
 pub fn next_piece(window: [u8]) -> Piece {
   require not window.is_empty()
   claim never panics
   claim terminates
-  claim 1 <= result.size <= window.size
-
-  // A record is passed on as it's written, and only if its samples can be used.
-  claim if result.finding is :record(record) {
-    has_record_at(window, 0)
-      and record.is_in(window)
-      and record.channel == header.channel_name(window)
-      and record.content is not :unsupported(_)
-      and result.size == record.layout.record_size
-  }
+  claim result.describes(window, view: until_join(window))
 
   // No other record is lost in damage or taken for samples, whether it's whole or cut short, unless
   // its head is a scrap.
@@ -86,99 +105,21 @@ pub fn next_piece(window: [u8]) -> Piece {
     if has_head_at(window, at) or has_record_at(window, at) { is_scrap(window, at) }
   }
 
-  // A sound record is only called damaged if another starts inside it.
-  claim if not has_record_at(window, 0) {
-    result.finding is :damaged(_)
-  } else if result.finding is :damaged(_) {
-    has_head_at(window, result.size)
-      and records.read_record(in_view(window)) returns record
-      and result.size < record.layout.record_size
-  }
-
-  claim if result.finding is :unsupported(channel, _) {
-    (is_unsupported(window, result.size) or is_unsupported(in_view(window), result.size))
-      and channel == header.channel_name(window)
-  }
-
-  piece = first_piece(window)
-  if piece.finding is not :damaged(_) { return piece }
-
-  // Fewer bytes can't show a head that these don't, so only damage needs a second look.
-  view = in_view(window)
-  alone = first_piece(view)
-  proof cuts.a_prefix_shows_nothing_new(window, view.size)
-  prove if alone.finding is :record(record) { record.is_in(window) } by {
-    if alone.finding is :record(found) {
-      cuts.a_prefix_has_the_same_record(window, view.size, found)
-    }
-  }
-
-  alone
+  // Stopping at a join can only hide heads, so it only matters if there's one inside the record.
+  // To look for a join after every record would make reading about a tenth slower.
+  piece = piece_counting_scraps(window)
+  if piece.finding is not :damaged(:runs_into_next) { return piece }
+  piece_ignoring_scraps(window)
 }
 
-// Returns the bytes that the window's first record is judged by. If another's head begins just at
-// its end, they stop there, so that what follows can't make its samples pass for a head.
-pub fn in_view(window: [u8]) -> [u8] {
-  claim result.size <= window.size and result == window[..result.size]
-  claim result.size == window.size
-    or (result.size >= header_size and has_join_at(window, result.size))
-  claim has_record_at(result, 0) == has_record_at(window, 0)
-
-  if window.size < header_size { return window }
-
-  // What follows could also make it sound, and longer, in the order that's tried first.
-  likelier = header.likelier_order(window)
-  view = until_next_head(window, likelier)
-  proof cuts.a_prefix_has_the_same_head(window, view.size, likelier.other())
-  proof cuts.a_prefix_shows_nothing_new(window, view.size)
-  until_next_head(view, likelier.other())
-}
-
-fn until_next_head(window: [u8], order: ByteOrder) -> [u8] {
-  require window.size >= header_size
-  claim result.size == window.size
-    or (result.size >= header_size and manual.is_sound(result, order))
-
-  size = records.size_in_order(window, order) else return window
-  proof cuts.only_the_head_matters(window, window[..size], order)
-  if records.has_head(window[size..]) { window[..size] } else { window }
-}
-
-// Like `next_piece`, but every head in the window counts, even a scrap.
-pub fn first_piece(window: [u8]) -> Piece {
+// Ends the piece at the first head inside it, even if that's a scrap.
+pub fn piece_counting_scraps(window: [u8]) -> Piece {
   require not window.is_empty()
   claim never panics
   claim terminates
-  claim 1 <= result.size <= window.size
-
-  // A record is passed on as it's written, and only if its samples can be used.
-  claim if result.finding is :record(record) {
-    has_record_at(window, 0)
-      and record.is_in(window)
-      and record.channel == header.channel_name(window)
-      and record.content is not :unsupported(_)
-      and result.size == record.layout.record_size
-  }
-
-  // No other record is lost in damage or taken for samples, whether it's whole or cut short.
+  claim result.describes(window, view: window)
   claim every at in 1..result.size {
     not has_head_at(window, at) and not has_record_at(window, at)
-  }
-
-  // A sound record is only called damaged if another starts inside it.
-  claim if not has_record_at(window, 0) {
-    result.finding is :damaged(_)
-  } else if result.finding is :damaged(_) {
-    has_head_at(window, result.size)
-      and records.read_record(window) returns record
-      and result.size < record.layout.record_size
-  }
-
-  claim if result.finding is :unsupported(channel, _) {
-    records.read_record(window) returns record
-      and channel == header.channel_name(window)
-      and record.content is :unsupported(_)
-      and result.size == record.layout.record_size
   }
 
   record = records.read_record(window) catch damage {
@@ -199,6 +140,49 @@ pub fn first_piece(window: [u8]) -> Piece {
   }
 
   Piece { size, finding: :record(record) }
+}
+
+// Judges a record as if the file ended where the next one is joined to it, which cuts off a scrap.
+fn piece_ignoring_scraps(window: [u8]) -> Piece {
+  require not window.is_empty()
+  claim result.describes(window, view: until_join(window))
+
+  view = until_join(window)
+  piece = piece_counting_scraps(view)
+  proof cuts.a_prefix_shows_nothing_new(window, view.size)
+  proof if view.size < window.size and piece.finding is :record(record) {
+    cuts.a_prefix_has_the_same_record(window, view.size, record)
+  }
+
+  piece
+}
+
+// Returns just the window's first record if another's head begins at its end, and otherwise the
+// whole window.
+pub fn until_join(window: [u8]) -> [u8] {
+  claim result.size <= window.size and result == window[..result.size]
+  claim result.size == window.size
+    or (result.size >= header_size and has_join_at(window, result.size))
+  claim has_record_at(result, 0) == has_record_at(window, 0)
+
+  if window.size < header_size { return window }
+
+  // What follows could also make it sound, and longer, in the order that's tried first.
+  likelier = header.likelier_order(window)
+  view = until_join_in_order(window, likelier)
+  proof cuts.a_prefix_has_the_same_head(window, view.size, likelier.other())
+  proof cuts.a_prefix_shows_nothing_new(window, view.size)
+  until_join_in_order(view, likelier.other())
+}
+
+fn until_join_in_order(window: [u8], order: ByteOrder) -> [u8] {
+  require window.size >= header_size
+  claim result.size == window.size
+    or (result.size >= header_size and manual.is_sound(result, order))
+
+  size = records.size_in_order(window, order) else return window
+  proof cuts.only_the_head_matters(window, window[..size], order)
+  if records.has_head(window[size..]) { window[..size] } else { window }
 }
 
 // Returns the first offset from `first` up to `limit` at which a record starts, even one that's cut
