@@ -21,12 +21,31 @@ pub data Plan {
   is_header_little: Bool = false,
   are_samples_little: Bool = false,
   size_exponent: u8 = 8,
-  first_blockette: Int = 48,  // The samples start 16 bytes later.
+  first_blockette: Int = 48,
+  blockette_100: Int? = none,  // This adds a blank one at that offset, which ends the chain.
+  data_offset: Int? = none,    // By default, the samples start 16 bytes after the first blockette.
+  padding: u8 = 0,
 }
 
 pub fn number(value: Int, width: Int, is_little: Bool) -> List<u8> {
   lowest_first = List.filled_by(width, index => u8.wrap(value >> (8 * index)))
   if is_little { lowest_first } else { lowest_first.reversed() }
+}
+
+// Returns a plan for a 64 KiB record that's mostly spaces, and starts on 2048-03-01. Its chain of
+// blockettes ends about halfway in, so even a long part of it can lack a whole head.
+pub fn spacious(second: u16, take samples: List<i32> = [0, 0, 0, 0]) -> Plan {
+  Plan {
+    station: "STA  ",
+    year: 2048,
+    hour: 0,
+    second,
+    samples,
+    size_exponent: 16,
+    blockette_100: 32_896,
+    data_offset: 49_792,
+    padding: ' ',
+  }
 }
 
 pub fn Plan.little(self) -> Plan {
@@ -36,7 +55,9 @@ pub fn Plan.little(self) -> Plan {
 pub fn Plan.bytes(self) -> List<u8> {
   little = @is_header_little
   has_1001 = @extra_micros is not none
-  data_offset = @first_blockette + 16
+  blockettes = 1 + [has_1001, @blockette_100 is not none].count(is_there => is_there)
+  last_link = @blockette_100 else 0
+  data_offset = @data_offset else @first_blockette + 16
 
   var out = concat(["000001D {@station}{@location}{@channel}XX"])
   out += number(@year, 2, little) + number(@day, 2, little)
@@ -45,23 +66,28 @@ pub fn Plan.bytes(self) -> List<u8> {
     out += number(field, 2, little)
   }
 
-  out.extend([if @is_applied { 2 } else { 0 }, 0, 0, if has_1001 { 2 } else { 1 }])
+  out.extend([if @is_applied { 2 } else { 0 }, 0, 0, u8(blockettes)])
   out += number(@correction, 4, little)
   out += number(data_offset, 2, little) + number(@first_blockette, 2, little)
 
-  out.grow_to(@first_blockette, 0)
+  out.grow_to(@first_blockette, @padding)
   out += number(1000, 2, little)
-    + number(if has_1001 { @first_blockette + 8 } else { 0 }, 2, little)
+    + number(if has_1001 { @first_blockette + 8 } else { last_link }, 2, little)
   out.extend([@encoding, if @are_samples_little { 0 } else { 1 }, @size_exponent, 0])
   if @extra_micros is some(micros) {
-    out += number(1001, 2, little) + number(0, 2, little)
+    out += number(1001, 2, little) + number(last_link, 2, little)
     out.extend([100, u8.wrap(micros), 0, 0])
   }
 
-  out.grow_to(data_offset, 0)
+  if @blockette_100 is some(at) {
+    out.grow_to(at, @padding)
+    out += number(100, 2, little) + List.filled(10, u8(0))
+  }
+
+  out.grow_to(data_offset, @padding)
   width = if @encoding == 1 { 2 } else { 4 }
   for sample in @samples { out += number(sample, width, @are_samples_little) }
-  out.grow_to(1 << Int(@size_exponent), 0)
+  out.grow_to(1 << Int(@size_exponent), @padding)
   out
 }
 

@@ -4,7 +4,7 @@ import shlex
 import sim
 import tasks
 import server/scenarios { CommandResult, run_command, write_file }
-import ./made_up { Plan, file_of }
+import ./made_up { Plan, file_of, spacious }
 
 fn with_tool(scene: fn()) { scenarios.run(main, autostart: false, scene) }
 
@@ -229,31 +229,22 @@ test "a short record in the middle of a cut one is read" with scenarios {
   })
 }
 
-// Returns a 64 KiB record that's mostly spaces, with four samples at 1 Hz. Its chain ends far in,
-// at byte 32,896, and a copy of that link lies 16 KiB earlier, so that the chain still ends if the
-// record starts again after 16 KiB.
-fn spacious(second: u8, samples: [u8]) -> List<u8> {
-  var bytes = concat([
-    "000001D STA  00BHZXX",
-    [u8(8), 0, 0, 61, 0, 0, second, 0, 0, 0, 0, 4, 0, 1, 0, 1, 0, 0, 0, 2, 0, 0, 0, 0],
-    [u8(0xc2), 0x80, 0, 48, 0x03, 0xe8, 0x80, 0x80, 3, 1, 16, 0],
-  ])
-  bytes.grow_to(65_536, ' ')
-  for at in [16_512, 32_896] {
-    bytes[at..at + 12].copy_from([0, 100, 0, 0, 0, 0, 0, 0, 0, 0, 0, 0])
-  }
-
-  bytes[49_792..49_808].copy_from(samples)
+// Returns a spacious record whose padding completes the chain of a header that starts `lead` bytes
+// before it. A link counts from its own header, so that chain's last blockette is that much sooner.
+fn ending_chain_from(lead: Int, plan: Plan) -> List<u8> {
+  own = plan.blockette_100 else panic("the plan is a spacious one")
+  var bytes = plan.bytes()
+  bytes.store_be32(own - lead, 0)  // a type that's skipped, and no link
   bytes
 }
 
+// Returns 64 KiB, in which a record starts again after 16 KiB. The first start seems to be whole.
 fn restarted() -> List<u8> {
-  cut = spacious(0, [0; 16])
-  concat([cut[..16_384], cut[..49_152]])
+  concat([spacious(0).bytes()[..16_384], ending_chain_from(16_384, spacious(0))[..49_152]])
 }
 
 test "only the record after a restarted one is read" with scenarios {
-  next = spacious(4, [0, 0, 0, 5, 0, 0, 0, 6, 0, 0, 0, 7, 0, 0, 0, 8])
+  next = spacious(4, [5, 6, 7, 8]).bytes()
   stderr = "mseed: a: bytes 0 to 65535: {inside}\n"
   with_tool(() => {
     write_file("a", restarted() + next)
@@ -308,8 +299,9 @@ test "nothing is read if the file ends with a restarted record" with scenarios {
 }
 
 test "samples that only look like the start of a header are samples" with scenarios {
+  samples = List.filled_by(4, index => i32("000001D STA  00B".bytes.load_be32(4 * index)))
   with_tool(() => {
-    write_file("a", spacious(0, "000001D STA  00B"))
+    write_file("a", spacious(0, samples).bytes())
     expect run_command("dump a") == CommandResult {
       stdout: """
         XX.STA.00.BHZ 2048-03-01T00:00:00.000000Z 808464432
@@ -379,22 +371,15 @@ test "quiet samples are read before a record of any channel or encoding, even a 
   })
 }
 
-// Returns a spacious record that's filled by 41 s at 96 Hz. Its last samples spell a fixed header,
-// whose chain of blockettes is whole if another such record follows.
-fn quiet_and_spacious(second: u8) -> List<u8> {
-  var bytes = spacious(second, [0; 16])
-  bytes.store_be16(30, 3936)
-  bytes.store_be16(32, 96)
-  bytes.store_be32(32_848, 0)
-  samples = List.filled(3924, u32(20)) + [50, 0x4400, 20, 20, 20, 1, 20, 0, 20, 20, 20, 96]
-  for index, sample in samples { bytes.store_be32(49_792 + 4 * index, sample) }
-  bytes
+// Returns a spacious record that's filled by 41 s at 96 Hz. Its last 48 bytes spell a fixed header
+// that links to the next record's blockette 1000, so they're a scrap if another of these follows.
+fn quiet_and_spacious(second: u16) -> List<u8> {
+  samples = List.filled(3924, i32(20)) + [50, 0x4400, 20, 20, 20, 1, 20, 0, 20, 20, 20, 96]
+  ending_chain_from(48, Plan { ..spacious(second, samples), factor: 96 })
 }
 
 test "a run of quiet records is complete, even before a log" with scenarios {
-  var log = spacious(0, [0; 16]).replace("BHZ", "LOG")
-  log[52] = 0  // the encoding
-  log.store_be32(32_848, 0)
+  log = ending_chain_from(48, Plan { ..spacious(0), channel: "LOG", encoding: 0 })
   stdout = """
     XX.STA.00.BHZ    stretch  2048-03-01T00:00:00.000000Z  2048-03-01T00:01:22.000000Z     82.000000s  96Hz, 7,872 samples, 2 records
     1 channel, 1 stretch, 0 gaps, 0 overlaps
@@ -419,9 +404,9 @@ test "a run of quiet records is complete, even before a log" with scenarios {
 }
 
 test "a header across a cut record's end still counts, if none begins at that end" with scenarios {
-  next = spacious(4, [0, 0, 0, 5, 0, 0, 0, 6, 0, 0, 0, 7, 0, 0, 0, 8])
+  next = spacious(4, [5, 6, 7, 8]).bytes()
   with_tool(() => {
-    write_file("cut", spacious(0, [0; 16])[..65_516] + next)
+    write_file("cut", spacious(0).bytes()[..65_516] + next)
     dumped = run_command("dump cut")
     expect dumped.exit_code == 3 and values(dumped) == [5, 6, 7, 8]
     expect dumped.stderr == "mseed: cut: bytes 0 to 65515: {inside}\n"
