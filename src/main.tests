@@ -4,12 +4,24 @@ import shlex
 import sim
 import tasks
 import server/scenarios { CommandResult, run_command, write_file }
+import ./commands/files { File, notes, sensors, station }
+import ./commands/printed {
+  csv_of, inside, lines_with, no_match, number, report_rows, rows, some_left_out,
+}
 import ./made_up { Plan, file_of, spacious }
 
 fn with_tool(scene: fn()) { scenarios.run(main, autostart: false, scene) }
 
-// Returns the lines of a table, with one space between cells.
-fn rows(text: Str) -> List<Text> { text.lines().map(line => line.words().list().join(" ")) }
+// Runs one command on a machine that has just these files.
+fn run_with(given: [File], arguments: Str) -> CommandResult {
+  var found = CommandResult {}
+  with_tool(() => {
+    for file in given { file.write() }
+    found = run_command(arguments)
+  })
+
+  found
+}
 
 test "list shows each record with its corrected start" with scenarios {
   with_tool(() => {
@@ -87,11 +99,6 @@ test "the user sets the tolerance" with scenarios {
   })
 }
 
-// Returns the rows of a report from `gaps`, with only the times of day.
-fn report_rows(found: CommandResult) -> List<Text> {
-  rows(found.stdout.replace("2024-03-01T", "").replace("2024-03-02T", ""))
-}
-
 test "a gap shows where a record in an unsupported encoding lies" with scenarios {
   with_tool(() => {
     write_file("a", file_of([Plan {}, Plan { second: 4, encoding: 11 }, Plan { second: 8 }]))
@@ -144,7 +151,7 @@ test "data is never called complete if part of it couldn't be used" with scenari
     write_file("a", file_of([Plan {}, each(Plan { encoding: 10 }, Plan { day: 0 })]))
     found = run_command("gaps a")
     expect found.exit_code == 3
-    expect found.stdout.ends_with("Some input couldn't be used, and is left out above.\n")
+    expect found.stdout.ends_with("{some_left_out}\n")
   })
 }
 
@@ -186,8 +193,6 @@ fn ten_seconds(second: u16, value: i32) -> List<u8> {
 fn values(dumped: CommandResult) -> List<Int> {
   dumped.stdout.lines().map(line => number(line.words().list()[2]))
 }
-
-const inside = "damaged: another record starts inside this one"
 
 test "two cut records that add up to a whole one are damage" with scenarios {
   (a, b, c) = (ten_seconds(0, 1), ten_seconds(10, 2), ten_seconds(20, 3))
@@ -254,7 +259,7 @@ test "only the record after a restarted one is read" with scenarios {
       stdout: """
         XX.STA.00.BHZ    stretch  2048-03-01T00:00:04.000000Z  2048-03-01T00:00:08.000000Z      4.000000s  1Hz, 4 samples, 1 record
         1 channel, 1 stretch, 0 gaps, 0 overlaps
-        Some input couldn't be used, and is left out above.
+        {some_left_out}
 
         """,
     }
@@ -282,7 +287,7 @@ test "nothing is read if the file ends with a restarted record" with scenarios {
       stderr,
       stdout: """
         0 channels, 0 stretches, 0 gaps, 0 overlaps
-        Some input couldn't be used, and is left out above.
+        {some_left_out}
 
         """,
     }
@@ -390,7 +395,7 @@ test "a run of quiet records is complete, even before a log" with scenarios {
     expect run_command("gaps -c '*Z' quiet") == CommandResult { stdout }
     expect run_command("gaps quiet") == CommandResult {
       exit_code: 3,
-      stdout: "{stdout}{left_out}\n",
+      stdout: "{stdout}{some_left_out}\n",
       stderr: "mseed: quiet: bytes 131072 to 196607: unsupported: sample encoding 0 (ASCII text)\n",
     }
 
@@ -484,7 +489,7 @@ test "whenever a file changes, the answer is for one version of it, or says that
       reports += 1
       expect found.exit_code == 2 and found.stdout.contains("BHE")
       expect lines_with(found.stderr, "changed") == ["mseed: a: changed while it was read"]
-      expect (found.stdout + found.stderr).contains(left_out)
+      expect (found.stdout + found.stderr).contains(some_left_out)
         == (command is not "list a b" | "dump a b")
     }
 
@@ -499,24 +504,9 @@ test "a command and a file are needed" with scenarios {
   })
 }
 
-// The ticket's station: BHN has a gap, BHZ starts 0.8 s after midnight, and LOG is text.
-fn station() -> List<u8> {
-  file_of([
-    Plan { ..at_midnight("00", "BHN", 20), second: 49, correction: 10_000 },
-    Plan { ..at_midnight("  ", "LOG", 1), encoding: 0, factor: 0, multiplier: 0 },
-    Plan { ..at_midnight("00", "BHZ", 100), ticks: 8000 },
-    at_midnight("00", "BHN", 30),
-  ])
-}
-
-fn at_midnight(location: Str, channel: Str, count: Size) -> Plan {
-  samples = List.filled(count, i32(7))
-  Plan { station: "STA  ", location, channel, year: 2048, hour: 0, samples, size_exponent: 9 }
-}
-
 test "other channels are passed over without a word, even unsupported ones" with scenarios {
   with_tool(() => {
-    write_file("station", station())
+    station().write()
     expect run_command("gaps -c '*Z' station") == CommandResult {
       stdout: """
         XX.STA.00.BHZ    stretch  2048-03-01T00:00:00.800000Z  2048-03-01T00:01:40.800000Z    100.000000s  1Hz, 100 samples, 1 record
@@ -556,12 +546,10 @@ test "any damage is reported, and a chosen channel's unsupported records" with s
   })
 }
 
-const no_match = "no channel with usable samples matches this pattern"
-
 test "a pattern that matches nothing is named once, and the rest is answered" with scenarios {
   command = each("list", "dump", "gaps")
   with_tool(() => {
-    write_file("station", station())
+    station().write()
     expect run_command("dump -c BHZ station")
       == CommandResult { exit_code: 3, stderr: "mseed: BHZ: {no_match}\n" }
 
@@ -595,18 +583,11 @@ test "a pattern can't be empty" with scenarios {
   })
 }
 
-fn at_station(arguments: Str) -> CommandResult {
-  var found = CommandResult {}
-  with_tool(() => {
-    write_file("station", station())
-    found = run_command(arguments)
-  })
-
-  found
-}
-
 test "coverage shows each channel's missing pieces, and then its share" with scenarios {
-  expect at_station("coverage --from 2048-03-01 --to 2048-03-01T00:01:40Z -c '*.BH?' station")
+  expect run_with(
+    [station()],
+    "coverage --from 2048-03-01 --to 2048-03-01T00:01:40Z -c '*.BH?' station",
+  )
     == CommandResult {
       exit_code: 1,
       stdout: """
@@ -621,7 +602,10 @@ test "coverage shows each channel's missing pieces, and then its share" with sce
 }
 
 test "a channel at the minimum isn't short, and unusable input comes first" with scenarios {
-  expect at_station("coverage --from 2048-03-01 --to 2048-03-01T00:01:40Z --min 50 station")
+  expect run_with(
+    [station()],
+    "coverage --from 2048-03-01 --to 2048-03-01T00:01:40Z --min 50 station",
+  )
     == CommandResult {
       exit_code: 3,
       stderr: "mseed: station: bytes 512 to 1023: unsupported: sample encoding 0 (ASCII text)\n",
@@ -631,15 +615,16 @@ test "a channel at the minimum isn't short, and unusable input comes first" with
         XX.STA.00.BHN    covered  2048-03-01T00:00:00.000000Z  2048-03-01T00:01:40.000000Z     50.000000s  50.000%
         XX.STA.00.BHZ    covered  2048-03-01T00:00:00.000000Z  2048-03-01T00:01:40.000000Z    100.000000s  100.000%
         2 channels, 0 short
-        Some input couldn't be used, and is left out above.
+        {some_left_out}
 
         """,
     }
 }
 
 test "an absent channel is wholly missing, and is sorted among the others" with scenarios {
-  expect at_station(
-    "coverage --from 2048-02-29T23:59:59.8 --to 2048-03-01T00:01:41.3 -c XX.STA.00.BHZ --channel XX.STA.00.BHE -c '*Z' station"
+  expect run_with(
+    [station()],
+    "coverage --from 2048-02-29T23:59:59.8 --to 2048-03-01T00:01:41.3 -c XX.STA.00.BHZ --channel XX.STA.00.BHE -c '*Z' station",
   )
     == CommandResult {
       exit_code: 1,
@@ -655,8 +640,9 @@ test "an absent channel is wholly missing, and is sorted among the others" with 
 }
 
 test "coverage takes a tolerance, and a file that's given twice counts once" with scenarios {
-  expect at_station(
-    "coverage --from 2048-03-01 --to 2048-03-01T00:01:40Z -t 20s --min 70 -c '*.BH?' station station"
+  expect run_with(
+    [station()],
+    "coverage --from 2048-03-01 --to 2048-03-01T00:01:40Z -t 20s --min 70 -c '*.BH?' station station",
   )
     == CommandResult {
       stdout: """
@@ -670,8 +656,9 @@ test "coverage takes a tolerance, and a file that's given twice counts once" wit
 }
 
 test "a share is rounded down, and is short if it's below the minimum" with scenarios {
-  expect at_station(
-    "coverage --from 2048-03-01T00:00:40 --to 2048-03-01T00:01:10 --min 66.667 -c '*N' station"
+  expect run_with(
+    [station()],
+    "coverage --from 2048-03-01T00:00:40 --to 2048-03-01T00:01:10 --min 66.667 -c '*N' station",
   )
     == CommandResult {
       exit_code: 1,
@@ -687,7 +674,7 @@ test "a share is rounded down, and is short if it's below the minimum" with scen
 const day = "coverage --from 2024-03-01 --to 2024-03-02"
 
 test "a channel outside the window is shown, and so is an unmatched pattern, once" with scenarios {
-  found = at_station("{day} -c '*Z' -c 'B\nZ' -c 'B\nZ' station")
+  found = run_with([station()], "{day} -c '*Z' -c 'B\nZ' -c 'B\nZ' station")
   expect found.exit_code == 1 and found.stderr == ""
   expect report_rows(found) == [
     "B\u{fffd}Z missing 00:00:00.000000Z 00:00:00.000000Z 86400.000000s",
@@ -710,9 +697,9 @@ test "coverage fails with no channel at all, even if it asks for nothing" with s
 test "a problem with the input comes before a short channel, even outside the window"
     with scenarios {
   (rest, exit_code) = each(("station", 3), ("-c '*LOG' station", 3), ("station absent", 2))
-  found = at_station("{day} {rest}")
+  found = run_with([station()], "{day} {rest}")
   expect found.exit_code == exit_code and found.stderr.contains("ASCII text")
-  expect found.stdout.ends_with(" short\nSome input couldn't be used, and is left out above.\n")
+  expect found.stdout.ends_with(" short\n{some_left_out}\n")
 }
 
 test "coverage refuses a bad window, percentage or pattern" with scenarios {
@@ -725,43 +712,29 @@ test "coverage refuses a bad window, percentage or pattern" with scenarios {
     ("{day} --min 100.001", "must be a number from 0 to 100"),
     ("{day} -c ''", "can't be empty"),
   )
-  found = at_station("{arguments} station")
+  found = run_with([station()], "{arguments} station")
   expect found.exit_code == 2 and found.stdout == "" and found.stderr.contains(message)
 }
 
-// Runs `coverage --csv` where BHN has seconds 0 to 30 and 50 to 70, and BHZ has 0 to 100.
-fn as_csv(arguments: Str) -> CommandResult {
-  var found = CommandResult {}
-  with_tool(() => {
-    write_file("station", file_of([
-      Plan { ..at_midnight("00", "BHN", 20), second: 50 },
-      at_midnight("00", "BHZ", 100),
-      at_midnight("00", "BHN", 30),
-    ]))
-    write_file("notes", "Battery changed on 1 March.\n")
-    found = run_command("coverage --csv {arguments}")
-  })
-
-  found
-}
-
-fn csv_of(lines: [Str]) -> Text {
-  "channel,from,to,covered_seconds,missing_seconds,missing_pieces,percent\n"
-    + lines.map(line => "{line}\n").join("")
-}
-
 test "the CSV has a heading, a row for each channel and no totals" with scenarios {
-  expect as_csv("--from 2048-03-01T00:00:40 --to 2048-03-01T00:01:10 station") == CommandResult {
-    exit_code: 1,
-    stdout: csv_of([
-      `XX.STA.00.BHN,2048-03-01T00:00:40.000000Z,2048-03-01T00:01:10.000000Z,20.000000,10.000000,1,66.67`,
-      `XX.STA.00.BHZ,2048-03-01T00:00:40.000000Z,2048-03-01T00:01:10.000000Z,30.000000,0.000000,0,100.00`,
-    ]),
-  }
+  expect run_with(
+    [sensors()],
+    "coverage --csv --from 2048-03-01T00:00:40 --to 2048-03-01T00:01:10 sensors",
+  )
+    == CommandResult {
+      exit_code: 1,
+      stdout: csv_of([
+        `XX.STA.00.BHN,2048-03-01T00:00:40.000000Z,2048-03-01T00:01:10.000000Z,20.000000,10.000000,1,66.67`,
+        `XX.STA.00.BHZ,2048-03-01T00:00:40.000000Z,2048-03-01T00:01:10.000000Z,30.000000,0.000000,0,100.00`,
+      ]),
+    }
 }
 
 test "the CSV exits with 0 if no channel is short" with scenarios {
-  expect as_csv("--from 2048-03-01T00:00:00 --to 2048-03-01T00:01:40 -c '*.BHZ' station")
+  expect run_with(
+    [sensors()],
+    "coverage --csv --from 2048-03-01T00:00:00 --to 2048-03-01T00:01:40 -c '*.BHZ' sensors",
+  )
     == CommandResult {
       stdout: csv_of([
         `XX.STA.00.BHZ,2048-03-01T00:00:00.000000Z,2048-03-01T00:01:40.000000Z,100.000000,0.000000,0,100.00`,
@@ -770,17 +743,24 @@ test "the CSV exits with 0 if no channel is short" with scenarios {
 }
 
 test "the CSV rounds half a hundredth up" with scenarios {
-  expect as_csv("--from 2048-03-01T00:00:40 --to 2048-03-01T04:27:20 station") == CommandResult {
-    exit_code: 1,
-    stdout: csv_of([
-      `XX.STA.00.BHN,2048-03-01T00:00:40.000000Z,2048-03-01T04:27:20.000000Z,20.000000,15980.000000,2,0.13`,
-      `XX.STA.00.BHZ,2048-03-01T00:00:40.000000Z,2048-03-01T04:27:20.000000Z,60.000000,15940.000000,1,0.38`,
-    ]),
-  }
+  expect run_with(
+    [sensors()],
+    "coverage --csv --from 2048-03-01T00:00:40 --to 2048-03-01T04:27:20 sensors",
+  )
+    == CommandResult {
+      exit_code: 1,
+      stdout: csv_of([
+        `XX.STA.00.BHN,2048-03-01T00:00:40.000000Z,2048-03-01T04:27:20.000000Z,20.000000,15980.000000,2,0.13`,
+        `XX.STA.00.BHZ,2048-03-01T00:00:40.000000Z,2048-03-01T04:27:20.000000Z,60.000000,15940.000000,1,0.38`,
+      ]),
+    }
 }
 
 test "a share that's rounded up to the minimum is still short" with scenarios {
-  expect as_csv("--from 2048-03-01T00:00:40 --to 2048-03-01T00:01:10 -c '*N' --min 66.67 station")
+  expect run_with(
+    [sensors()],
+    "coverage --csv --from 2048-03-01T00:00:40 --to 2048-03-01T00:01:10 -c '*N' --min 66.67 sensors",
+  )
     == CommandResult {
       exit_code: 1,
       stdout: csv_of([
@@ -790,7 +770,10 @@ test "a share that's rounded up to the minimum is still short" with scenarios {
 }
 
 test "a share that's rounded down below the minimum isn't short" with scenarios {
-  expect as_csv("--from 2048-03-01T00:00:20 --to 2048-03-01T00:01:50 --min 33.333 station")
+  expect run_with(
+    [sensors()],
+    "coverage --csv --from 2048-03-01T00:00:20 --to 2048-03-01T00:01:50 --min 33.333 sensors",
+  )
     == CommandResult {
       stdout: csv_of([
         `XX.STA.00.BHN,2048-03-01T00:00:20.000000Z,2048-03-01T00:01:50.000000Z,30.000000,60.000000,2,33.33`,
@@ -801,7 +784,10 @@ test "a share that's rounded down below the minimum isn't short" with scenarios 
 
 test "an unmatched pattern gets a row, and its commas and quotes are quoted" with scenarios {
   patterns = `-c 'XX.STA.00.BH{E,N}' -c '"BHE"' -c '*.BHZ' -c '*.BHE'`
-  expect as_csv("--from 2048-03-01T00:00:00 --to 2048-03-01T00:01:40 {patterns} station")
+  expect run_with(
+    [sensors()],
+    "coverage --csv --from 2048-03-01T00:00:00 --to 2048-03-01T00:01:40 {patterns} sensors",
+  )
     == CommandResult {
       exit_code: 1,
       stdout: csv_of([
@@ -813,14 +799,14 @@ test "an unmatched pattern gets a row, and its commas and quotes are quoted" wit
     }
 }
 
-const notes_left_out = """
-  mseed: notes: bytes 0 to 27: damaged: not a miniSEED record
-  Some input couldn't be used, and is left out above.
-
-  """
+const notes_left_out =
+  "mseed: notes: bytes 0 to 27: damaged: not a miniSEED record\n{some_left_out}\n"
 
 test "with the CSV, standard error says that some input was left out" with scenarios {
-  expect as_csv("--from 2048-03-01T00:00:40 --to 2048-03-01T00:01:10 -c '*N' station notes")
+  expect run_with(
+    [sensors(), notes()],
+    "coverage --csv --from 2048-03-01T00:00:40 --to 2048-03-01T00:01:10 -c '*N' sensors notes",
+  )
     == CommandResult {
       exit_code: 3,
       stderr: notes_left_out,
@@ -831,21 +817,26 @@ test "with the CSV, standard error says that some input was left out" with scena
 }
 
 test "with no channel, the CSV is its heading" with scenarios {
-  expect as_csv("--from 2048-03-01T00:00:00 --to 2048-03-01T00:01:40 notes")
-    == CommandResult { exit_code: 3, stderr: notes_left_out, stdout: csv_of([]) }
-  expect as_csv("--from 2048-03-01 --to 2048-03-02 absent") == CommandResult {
+  expect run_with(
+    [notes()],
+    "coverage --csv --from 2048-03-01T00:00:00 --to 2048-03-01T00:01:40 notes",
+  ) == CommandResult { exit_code: 3, stderr: notes_left_out, stdout: csv_of([]) }
+  expect run_with([], "coverage --csv --from 2048-03-01 --to 2048-03-02 absent") == CommandResult {
     exit_code: 2,
     stdout: csv_of([]),
     stderr: """
       mseed: absent: no such file or folder
-      Some input couldn't be used, and is left out above.
+      {some_left_out}
 
       """,
   }
 }
 
 test "the CSV doesn't show 100.00 if a microsecond is missing" with scenarios {
-  expect as_csv("--from 2048-03-01 --to 2048-03-01T00:01:40.000001 -t 0s -c '*Z' station")
+  expect run_with(
+    [sensors()],
+    "coverage --csv --from 2048-03-01 --to 2048-03-01T00:01:40.000001 -t 0s -c '*Z' sensors",
+  )
     == CommandResult {
       exit_code: 1,
       stdout: csv_of([
@@ -855,7 +846,7 @@ test "the CSV doesn't show 100.00 if a microsecond is missing" with scenarios {
 }
 
 test "the other commands refuse --csv" with scenarios {
-  found = at_station("{each("list", "dump", "gaps")} --csv station")
+  found = run_with([station()], "{each("list", "dump", "gaps")} --csv station")
   expect found.exit_code == 2 and found.stdout == "" and found.stderr.contains("--csv")
 }
 
@@ -889,8 +880,6 @@ fn Part.bytes(self) -> List<u8> {
     :junk(bytes) => bytes
   }
 }
-
-fn number(text: Str) -> Int { text.to_int() else panic("{text} should be a number") }
 
 // Returns the ranges of a file's bytes that `list` printed a row or a problem for, in order.
 fn accounted_for(listed: CommandResult, name: Str, size: Int) -> List<(Int, Int)> {
@@ -965,16 +954,12 @@ test "each byte is in one row or one problem, and the exit codes agree" (
     expect found.exit_code
       == if not is_whole { 3 } else if has_break or samples == 0 { 1 } else { 0 }
     expect found.stderr == listed.stderr
-    expect found.stdout.contains("Some input couldn't be used") == not is_whole
+    expect found.stdout.contains(some_left_out) == not is_whole
   })
 }
 
 // A part of a generated file, and whether its records belong to BHE and not BHZ.
 type Mix = List<(Part, Bool)> where 1 <= it.size <= 10
-
-fn lines_with(text: Str, word: Str) -> List<Text> {
-  text.lines().filter(line => line.contains(word)).map(line => Text(line))
-}
 
 test "choosing a channel hides no damage, and changes none of its lines" (mix: Mix) with scenarios {
   var file = Plan { second: 9 }.bytes()
@@ -997,7 +982,8 @@ test "choosing a channel hides no damage, and changes none of its lines" (mix: M
 type Seconds = Decimal(6)
 type Share = Decimal(2)
 
-// Returns the rows that the CSV should have for an ordinary report, by the ticket and rule 9.
+// Returns the rows that the CSV should have for an ordinary report. A share is rounded to the
+// nearest hundredth, but never up to 100.00 (rule 9 in NOTES.md).
 fn rows_for(report: Str) -> List<List<Text>> {
   var expected = List<List<Text>>(), pieces = List<Int>()
   for line in report.lines() {
@@ -1069,7 +1055,8 @@ test "the CSV has seven fields in each line, and agrees with the ordinary report
     write_file("a", records + parts.flat_map(part => part.bytes()))
     (ordinary, found) = (run_command(command), run_command("{command} --csv"))
     expect found.exit_code == ordinary.exit_code and found.exit_code != 2
-    expect found.stderr == ordinary.stderr + if found.exit_code == 3 { "{left_out}\n" } else { "" }
+    expect found.stderr
+      == ordinary.stderr + if found.exit_code == 3 { "{some_left_out}\n" } else { "" }
 
     cells = csv.rows(found.stdout, ',')
     expect found.stdout.starts_with(csv_of([])) and cells[1..] == rows_for(ordinary.stdout)
