@@ -1,19 +1,18 @@
-// These tests run the real main on a simulated machine.
+// Runs the real main on a simulated machine. The tests in commands/ do that for each subject.
 import csv
 import shlex
-import sim
-import tasks
 import server/scenarios { CommandResult, run_command, write_file }
+import ./amounts { Time }
+import ./made_up { Plan, file_of, spacious }
 import ./commands/files { File, notes, sensors, station }
 import ./commands/printed {
-  csv_of, inside, lines_with, no_match, number, report_rows, rows, some_left_out,
+  csv_of, inside, lines_with, no_match, number, report_rows, some_left_out,
 }
-import ./made_up { Plan, file_of, spacious }
 
-fn with_tool(scene: fn()) { scenarios.run(main, autostart: false, scene) }
+pub fn with_tool(scene: fn()) { scenarios.run(main, autostart: false, scene) }
 
 // Runs one command on a machine that has just these files.
-fn run_with(given: [File], arguments: Str) -> CommandResult {
+pub fn run_with(given: [File], arguments: Str) -> CommandResult {
   var found = CommandResult {}
   with_tool(() => {
     for file in given { file.write() }
@@ -21,167 +20,6 @@ fn run_with(given: [File], arguments: Str) -> CommandResult {
   })
 
   found
-}
-
-test "list shows each record with its corrected start" with scenarios {
-  with_tool(() => {
-    write_file("a", file_of([
-      Plan { correction: 250, extra_micros: -7 },
-      Plan { correction: 250, is_applied: true, encoding: 1, factor: -10 }.little(),
-    ]))
-    write_file("b", Plan { samples: [], are_samples_little: true, size_exponent: 9 }.bytes())
-    listed = run_command("list a b")
-    expect listed.exit_code == 0 and listed.stderr == ""
-    expect rows(listed.stdout) == [
-      "CHANNEL Q START SAMPLES RATE ENCODING ORDER BYTES CORRECTION MICROS CLOCK PLACE",
-      "XX.DEMO.00.BHZ D 2024-03-01T12:00:00.024993Z 4 1Hz int32 big 256 added:0.025000s -7 100% a@0",
-      "XX.DEMO.00.BHZ D 2024-03-01T12:00:00.000000Z 4 1/10Hz int16 little 256 included:0.025000s - - a@256",
-      "XX.DEMO.00.BHZ D 2024-03-01T12:00:00.000000Z 0 - - big/little 512 - - - b@0",
-    ]
-  })
-}
-
-test "dump prints the same for either byte order" with scenarios {
-  plan = Plan { factor: 3, correction: -10_000, encoding: each(1, 3) }
-  with_tool(() => {
-    write_file("a", file_of([each(plan, plan.little()), Plan { samples: [] }]))
-    expect run_command("dump a") == CommandResult {
-      stdout: """
-        XX.DEMO.00.BHZ 2024-03-01T11:59:59.000000Z 1
-        XX.DEMO.00.BHZ 2024-03-01T11:59:59.333333Z -2
-        XX.DEMO.00.BHZ 2024-03-01T11:59:59.666666Z 300
-        XX.DEMO.00.BHZ 2024-03-01T12:00:00.000000Z -400
-
-        """,
-    }
-  })
-}
-
-test "gaps reports each channel, whatever the order of the files" with scenarios {
-  with_tool(() => {
-    write_file("a", file_of([Plan { second: 10 }, Plan {}, Plan { channel: "BHE" }]))
-    write_file("b", file_of([Plan { second: 13 }.little(), Plan { second: 4, encoding: 1 }]))
-    found = run_command(each("gaps a b", "gaps b a"))
-    expect found.exit_code == 1 and found.stderr == ""
-    expect rows(found.stdout.replace("2024-03-01T12:00:", "")) == [
-      "XX.DEMO.00.BHE stretch 00.000000Z 04.000000Z 4.000000s 1Hz, 4 samples, 1 record",
-      "XX.DEMO.00.BHZ stretch 00.000000Z 08.000000Z 8.000000s 1Hz, 8 samples, 2 records",
-      "XX.DEMO.00.BHZ gap 08.000000Z 10.000000Z 2.000000s",
-      "XX.DEMO.00.BHZ stretch 10.000000Z 14.000000Z 4.000000s 1Hz, 4 samples, 1 record",
-      "XX.DEMO.00.BHZ overlap 13.000000Z 14.000000Z 1.000000s",
-      "XX.DEMO.00.BHZ stretch 13.000000Z 17.000000Z 4.000000s 1Hz, 4 samples, 1 record",
-      "2 channels, 4 stretches, 1 gap, 1 overlap",
-    ]
-  })
-}
-
-test "gaps goes by the corrected starts" with scenarios {
-  // Each of these starts at second 4, when it's expected.
-  next = each(
-    Plan { second: 2, correction: 20_000 },
-    Plan { second: 4, correction: 20_000, is_applied: true },
-    Plan { second: 5, ticks: 1, correction: -10_000, extra_micros: -100 },
-  )
-  with_tool(() => {
-    write_file("a", file_of([Plan {}, next]))
-    found = run_command("gaps --tolerance 0s a")
-    expect found.exit_code == 0
-    expect found.stdout.lines() is [_, "1 channel, 1 stretch, 0 gaps, 0 overlaps"]
-  })
-}
-
-test "the user sets the tolerance" with scenarios {
-  (option, exit_code) =
-    each(("", 0), ("-t 300ms", 0), ("-t 299999us", 1), ("--tolerance=-1s", 2), ("-t x", 2))
-  with_tool(() => {
-    write_file("a", file_of([Plan {}, Plan { second: 4, ticks: 3000 }]))
-    expect run_command("gaps a {option}").exit_code == exit_code
-  })
-}
-
-test "a gap shows where a record in an unsupported encoding lies" with scenarios {
-  with_tool(() => {
-    write_file("a", file_of([Plan {}, Plan { second: 4, encoding: 11 }, Plan { second: 8 }]))
-    found = run_command("gaps a")
-    expect found.exit_code == 3
-    expect report_rows(found)[1] == "XX.DEMO.00.BHZ gap 12:00:04.000000Z 12:00:08.000000Z 4.000000s"
-  })
-}
-
-test "a leap second shows as an overlap of one second" with scenarios {
-  // The first record's samples are at 23:59:58, 23:59:59, 23:59:60 and midnight.
-  var leaping = Plan { second: 43_198 }.bytes(), next = Plan { day: 62, second: 1 }.bytes()
-  leaping[36] = 0x10  // the flag for a positive leap second
-  next[24] = 0        // the hour
-  with_tool(() => {
-    write_file("a", leaping + next)
-    found = run_command("gaps a")
-    expect found.exit_code == 1
-    expect report_rows(found)[1]
-      == "XX.DEMO.00.BHZ overlap 00:00:01.000000Z 00:00:02.000000Z 1.000000s"
-  })
-}
-
-test "blockette 100 doesn't change the rate" with scenarios {
-  var bytes = Plan { first_blockette: 64 }.bytes()
-  bytes.store_be16(46, 48)
-  bytes[48..56].copy_from([0, 100, 0, 64, 0x40, 0, 0, 0])  // It says 2 Hz, and links to the next.
-  with_tool(() => {
-    write_file("a", bytes)
-    expect report_rows(run_command("gaps a"))[0]
-      == "XX.DEMO.00.BHZ stretch 12:00:00.000000Z 12:00:04.000000Z 4.000000s 1Hz, 4 samples, 1 record"
-  })
-}
-
-test "a repeat that's no longer than the tolerance is counted twice" with scenarios {
-  with_tool(() => {
-    write_file("a", Plan {}.bytes())
-    found = run_command("gaps -t 4s a a")
-    expect found.exit_code == 0
-    expect report_rows(found) == [
-      "XX.DEMO.00.BHZ stretch 12:00:00.000000Z 12:00:04.000000Z 4.000000s 1Hz, 8 samples, 2 records",
-      "1 channel, 1 stretch, 0 gaps, 0 overlaps",
-    ]
-    expect run_command("gaps -t 3999999us a a").exit_code == 1
-  })
-}
-
-test "data is never called complete if part of it couldn't be used" with scenarios {
-  with_tool(() => {
-    write_file("a", file_of([Plan {}, each(Plan { encoding: 10 }, Plan { day: 0 })]))
-    found = run_command("gaps a")
-    expect found.exit_code == 3
-    expect found.stdout.ends_with("{some_left_out}\n")
-  })
-}
-
-test "records with no samples aren't complete data, though they're no problem" with scenarios {
-  stdout = "0 channels, 0 stretches, 0 gaps, 0 overlaps\n"
-  with_tool(() => {
-    write_file("idle", Plan { samples: [] }.bytes())
-    expect run_command("gaps idle") == CommandResult { exit_code: 1, stdout }
-    expect run_command("gaps -c '*Z' idle")
-      == CommandResult { exit_code: 3, stdout, stderr: "mseed: *Z: {no_match}\n" }
-    expect run_command("gaps idle absent").exit_code == 2
-    expect run_command("dump idle") == CommandResult {}
-    expect run_command("list idle").exit_code == 0
-  })
-}
-
-test "each run of a problem is reported once, and the rest is read" with scenarios {
-  with_tool(() => {
-    steim = Plan { encoding: 11 }
-    write_file("a", file_of([steim, steim, Plan { factor: 0 }, Plan { day: 0 }, Plan {}]) + [1, 2])
-    listed = run_command("list a")
-    expect listed.exit_code == 3
-    expect listed.stdout.lines() is [_, row] and row.ends_with("a@1024")
-    expect listed.stderr.lines() == [
-      "mseed: a: bytes 0 to 511: unsupported: sample encoding 11 (Steim-2)",
-      "mseed: a: bytes 512 to 767: unsupported: samples with no sample rate",
-      "mseed: a: bytes 768 to 1023: damaged: the start time is impossible",
-      "mseed: a: bytes 1280 to 1281: damaged: not a miniSEED record",
-    ]
-  })
 }
 
 // Returns 4,096 bytes that hold ten seconds at 100 Hz, each sample with the same value.
@@ -415,85 +253,6 @@ test "a header across a cut record's end still counts, if none begins at that en
     dumped = run_command("dump cut")
     expect dumped.exit_code == 3 and values(dumped) == [5, 6, 7, 8]
     expect dumped.stderr == "mseed: cut: bytes 0 to 65515: {inside}\n"
-  })
-}
-
-test "a file that isn't miniSEED 2 is named for what it is" with scenarios {
-  var volume = copy "000001V 0100018 2.408~~~~~".bytes
-  volume.grow_to(256, ' ')
-  (contents, message) = each(
-    (volume + Plan {}.bytes(), "unsupported: a full SEED volume"),
-    (concat(["MS", [u8(3), 0, 0]]), "unsupported: miniSEED 3"),
-    (concat(["hello"]), "bytes 0 to 4: damaged: not a miniSEED record"),
-    (List<u8>(), "the file is empty"),
-  )
-  with_tool(() => {
-    write_file("a", contents)
-    listed = run_command("list a")
-    expect listed.exit_code == 3 and listed.stdout.lines().size == 1
-    expect listed.stderr == "mseed: a: {message}\n"
-  })
-}
-
-test "a missing file doesn't stop the others" with scenarios {
-  with_tool(() => {
-    write_file("a", Plan {}.bytes())
-    listed = run_command("list missing a")
-    expect listed.exit_code == 2 and listed.stdout.contains("a@0")
-    expect listed.stderr == "mseed: missing: no such file or folder\n"
-  })
-}
-
-// Returns records that take several reads, of which one lacks a sample.
-fn version(records: Size, short: Size) -> List<u8> {
-  file_of(List.filled_by(records, index => Plan {
-    second: u16(4 * index),
-    size_exponent: 12,
-    samples: List.filled(if index == short { 3 } else { 4 }, i32(1)),
-  }))
-}
-
-// Runs the command, and gives the file "a" new contents just before that file operation. Returns
-// none if the command ends first.
-fn run_with_change(command: Str, operation: Int, contents: [u8]) -> CommandResult? {
-  _ = tasks.sleep(1s)  // The change gets a later time than the file has.
-  (found, change) = sim.pause_at_file_operation(
-    operation,
-    1m,
-    () => run_command(command),
-    _ => write_file("a", contents),
-  )
-  change.map(_ => found)
-}
-
-test "whenever a file changes, the answer is for one version of it, or says that it changed"
-    with scenarios {
-  window = "coverage --from 2024-03-01T12:00:00 --to 2024-03-01T12:00:20"
-  command = "{each("list", "dump", "gaps", window, "{window} --csv")} a b"
-  first = version(5, short: 3)
-  second = each(version(5, short: 0), version(3, short: 3), List<u8>(), version(6, short: 3))
-  with_tool(() => {
-    write_file("b", Plan { channel: "BHE", samples: List.filled(20, i32(1)) }.bytes())
-    answers = [first, second].map(contents => {
-      write_file("a", contents)
-      run_command(command)
-    })
-
-    var operation = 0, reports = 0
-    loop {
-      operation += 1
-      write_file("a", first)
-      found = run_with_change(command, operation, second) else break
-      if answers.has(found) { continue }
-
-      reports += 1
-      expect found.exit_code == 2 and found.stdout.contains("BHE")
-      expect lines_with(found.stderr, "changed") == ["mseed: a: changed while it was read"]
-      expect (found.stdout + found.stderr).contains(some_left_out)
-        == (command is not "list a b" | "dump a b")
-    }
-
-    expect (reports > 0) == (second.size <= first.size)
   })
 }
 
