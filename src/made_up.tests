@@ -91,6 +91,15 @@ pub fn Plan.bytes(self) -> List<u8> {
   out
 }
 
+// Returns a spacious record whose padding completes the chain of a header that starts `lead` bytes
+// before it. A link counts from its own header, so that chain's last blockette is that much sooner.
+pub fn Plan.bytes_ending_chain_from(self, lead: Int) -> List<u8> {
+  own = @blockette_100 else panic("the plan is a spacious one")
+  var bytes = @bytes()
+  bytes.store_be32(own - lead, 0)  // a type that's skipped, and no link
+  bytes
+}
+
 pub fn file_of(plans: [Plan]) -> List<u8> { plans.flat_map(plan => plan.bytes()) }
 
 // Returns the span of so many samples from a start in milliseconds.

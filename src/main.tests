@@ -3,7 +3,7 @@ import csv
 import shlex
 import server/scenarios { CommandResult, run_command, write_file }
 import ./amounts { Time }
-import ./made_up { Plan, file_of, spacious }
+import ./made_up { Plan, file_of }
 import ./commands/files { File, notes, sensors, station }
 import ./commands/printed {
   csv_of, inside, lines_with, no_match, number, report_rows, some_left_out,
@@ -20,240 +20,6 @@ pub fn run_with(given: [File], arguments: Str) -> CommandResult {
   })
 
   found
-}
-
-// Returns 4,096 bytes that hold ten seconds at 100 Hz, each sample with the same value.
-fn ten_seconds(second: u16, value: i32) -> List<u8> {
-  Plan { second, factor: 100, size_exponent: 12, samples: List.filled(1000, value) }.bytes()
-}
-
-// Returns the values that `dump` printed.
-fn values(dumped: CommandResult) -> List<Int> {
-  dumped.stdout.lines().map(line => number(line.words().list()[2]))
-}
-
-test "two cut records that add up to a whole one are damage" with scenarios {
-  (a, b, c) = (ten_seconds(0, 1), ten_seconds(10, 2), ten_seconds(20, 3))
-  with_tool(() => {
-    write_file("a", concat([a, b[..1024], b[..3072], c]))
-    found = run_command("gaps a")
-    expect found.exit_code == 3 and found.stderr == "mseed: a: bytes 4096 to 8191: {inside}\n"
-    expect report_rows(found)[1]
-      == "XX.DEMO.00.BHZ gap 12:00:10.000000Z 12:00:20.000000Z 10.000000s"
-    dumped = run_command("dump a")
-    expect dumped.exit_code == 3 and values(dumped) == List.filled(1000, 1) + List.filled(1000, 3)
-  })
-}
-
-test "two cut records at the end of a file are damage" with scenarios {
-  (a, b) = (ten_seconds(0, 1), ten_seconds(10, 2))
-  (kept, last) = each((3072, 8191), (3584, 8703))
-  with_tool(() => {
-    write_file("a", concat([a, b[..1024], b[..kept]]))
-    dumped = run_command("dump a")
-    expect dumped.exit_code == 3 and values(dumped) == List.filled(1000, 1)
-    expect dumped.stderr == "mseed: a: bytes 4096 to {last}: {inside}\n"
-    expect run_command("gaps a").exit_code == 3
-  })
-}
-
-test "a short record in the middle of a cut one is read" with scenarios {
-  (a, b, c) = (ten_seconds(0, 1), ten_seconds(10, 2), ten_seconds(20, 3))
-  short = Plan { channel: "BHE", size_exponent: 9, samples: [7] }.bytes()
-  with_tool(() => {
-    write_file("a", concat([a, b[..1024], short, List.filled(2560, u8(0)), c]))
-    dumped = run_command("dump a")
-    expect dumped.exit_code == 3 and dumped.stdout.contains("XX.DEMO.00.BHE")
-    expect values(dumped) == List.filled(1000, 1) + [7] + List.filled(1000, 3)
-    expect dumped.stderr.lines() == [
-      "mseed: a: bytes 4096 to 5119: {inside}",
-      "mseed: a: bytes 5632 to 8191: damaged: not a miniSEED record",
-    ]
-  })
-}
-
-// Returns a spacious record whose padding completes the chain of a header that starts `lead` bytes
-// before it. A link counts from its own header, so that chain's last blockette is that much sooner.
-fn ending_chain_from(lead: Int, plan: Plan) -> List<u8> {
-  own = plan.blockette_100 else panic("the plan is a spacious one")
-  var bytes = plan.bytes()
-  bytes.store_be32(own - lead, 0)  // a type that's skipped, and no link
-  bytes
-}
-
-// Returns 64 KiB, in which a record starts again after 16 KiB. The first start seems to be whole.
-fn restarted() -> List<u8> {
-  concat([spacious(0).bytes()[..16_384], ending_chain_from(16_384, spacious(0))[..49_152]])
-}
-
-test "only the record after a restarted one is read" with scenarios {
-  next = spacious(4, [5, 6, 7, 8]).bytes()
-  stderr = "mseed: a: bytes 0 to 65535: {inside}\n"
-  with_tool(() => {
-    write_file("a", restarted() + next)
-    expect run_command("gaps a") == CommandResult {
-      exit_code: 3,
-      stderr,
-      stdout: """
-        XX.STA.00.BHZ    stretch  2048-03-01T00:00:04.000000Z  2048-03-01T00:00:08.000000Z      4.000000s  1Hz, 4 samples, 1 record
-        1 channel, 1 stretch, 0 gaps, 0 overlaps
-        {some_left_out}
-
-        """,
-    }
-
-    expect run_command("dump a") == CommandResult {
-      exit_code: 3,
-      stderr,
-      stdout: """
-        XX.STA.00.BHZ 2048-03-01T00:00:04.000000Z 5
-        XX.STA.00.BHZ 2048-03-01T00:00:05.000000Z 6
-        XX.STA.00.BHZ 2048-03-01T00:00:06.000000Z 7
-        XX.STA.00.BHZ 2048-03-01T00:00:07.000000Z 8
-
-        """,
-    }
-  })
-}
-
-test "nothing is read if the file ends with a restarted record" with scenarios {
-  stderr = "mseed: a: bytes 0 to 65535: {inside}\n"
-  with_tool(() => {
-    write_file("a", restarted())
-    expect run_command("gaps a") == CommandResult {
-      exit_code: 3,
-      stderr,
-      stdout: """
-        0 channels, 0 stretches, 0 gaps, 0 overlaps
-        {some_left_out}
-
-        """,
-    }
-
-    expect run_command("list a") == CommandResult {
-      exit_code: 3,
-      stderr,
-      stdout: """
-        CHANNEL          Q  START                        SAMPLES  RATE     ENCODING  ORDER   BYTES  CORRECTION           MICROS  CLOCK  PLACE
-
-        """,
-    }
-  })
-}
-
-test "samples that only look like the start of a header are samples" with scenarios {
-  samples = List.filled_by(4, index => i32("000001D STA  00B".bytes.load_be32(4 * index)))
-  with_tool(() => {
-    write_file("a", spacious(0, samples).bytes())
-    expect run_command("dump a") == CommandResult {
-      stdout: """
-        XX.STA.00.BHZ 2048-03-01T00:00:00.000000Z 808464432
-        XX.STA.00.BHZ 2048-03-01T00:00:01.000000Z 808535072
-        XX.STA.00.BHZ 2048-03-01T00:00:02.000000Z 1398030624
-        XX.STA.00.BHZ 2048-03-01T00:00:03.000000Z 540028994
-
-        """,
-    }
-
-    expect run_command("gaps -t 4s a a") == CommandResult {
-      stdout: """
-        XX.STA.00.BHZ    stretch  2048-03-01T00:00:00.000000Z  2048-03-01T00:00:04.000000Z      4.000000s  1Hz, 8 samples, 2 records
-        1 channel, 1 stretch, 0 gaps, 0 overlaps
-
-        """,
-    }
-  })
-}
-
-// Read as a fixed header, the first record's last samples link to the second's blockette.
-test "quiet samples are read, whichever record comes first" with scenarios {
-  plan = Plan { factor: 56, size_exponent: 9 }.little()
-  samples = List.filled(99, i32(50)) + [40, 52, 77, 61, 45, 38, 20, 12, 0, 25, 60, 85, 98]
-  (a, b) =
-    (Plan { ..plan, samples }, Plan { ..plan, second: 2, samples: List.filled(112, i32(50)) })
-  with_tool(() => {
-    write_file("a", file_of(each([a, b], [b, a])))
-    found = run_command("gaps a")
-    expect found.exit_code == 0 and found.stderr == ""
-    expect report_rows(found) == [
-      "XX.DEMO.00.BHZ stretch 12:00:00.000000Z 12:00:04.000000Z 4.000000s 56Hz, 224 samples, 2 records",
-      "1 channel, 1 stretch, 0 gaps, 0 overlaps",
-    ]
-  })
-}
-
-test "quiet samples are read before a record of any channel or encoding, even a cut one"
-    with scenarios {
-  short = List.filled(203, i32(50))
-    + [68]
-    + List.filled(8, i32(50))
-    + [12, 30, 50, 10]
-    + List.filled(6, i32(50))
-    + [120, 96]
-  wide = List.filled(60, i32(20))
-    + [50, 68, 20, 20, 20, 1, 20, 0, 20, 20, 20, 0, -5]
-    + List.filled(39, i32(20))
-  quiet = each(Plan { size_exponent: 9, samples: short, encoding: 1 }.little(), Plan {
-    size_exponent: 9,
-    samples: wide,
-  })
-
-  next = Plan { ..quiet, channel: "LOG", encoding: each(quiet.encoding, 0), samples: [50] }.bytes()
-  with_tool(() => {
-    write_file("alone", quiet.bytes())
-    write_file("whole", quiet.bytes() + next)
-    write_file("cut", quiet.bytes() + next[..56])
-    stdout = run_command("dump alone").stdout
-    expect stdout.lines().size == quiet.samples.size
-    expect run_command("dump -c '*Z' whole") == CommandResult { stdout }
-    expect run_command("dump -c '*Z' cut") == CommandResult {
-      exit_code: 3,
-      stdout,
-      stderr: "mseed: cut: bytes 512 to 567: damaged: the record is cut short\n",
-    }
-  })
-}
-
-// Returns a spacious record that's filled by 41 s at 96 Hz. Its last 48 bytes spell a fixed header
-// that links to the next record's blockette 1000, so they're a scrap if another of these follows.
-fn quiet_and_spacious(second: u16) -> List<u8> {
-  samples = List.filled(3924, i32(20)) + [50, 0x4400, 20, 20, 20, 1, 20, 0, 20, 20, 20, 96]
-  ending_chain_from(48, Plan { ..spacious(second, samples), factor: 96 })
-}
-
-test "a run of quiet records is complete, even before a log" with scenarios {
-  log = ending_chain_from(48, Plan { ..spacious(0), channel: "LOG", encoding: 0 })
-  stdout = """
-    XX.STA.00.BHZ    stretch  2048-03-01T00:00:00.000000Z  2048-03-01T00:01:22.000000Z     82.000000s  96Hz, 7,872 samples, 2 records
-    1 channel, 1 stretch, 0 gaps, 0 overlaps
-
-    """
-  with_tool(() => {
-    write_file("quiet", quiet_and_spacious(0) + quiet_and_spacious(41) + log)
-    expect run_command("gaps -c '*Z' quiet") == CommandResult { stdout }
-    expect run_command("gaps quiet") == CommandResult {
-      exit_code: 3,
-      stdout: "{stdout}{some_left_out}\n",
-      stderr: "mseed: quiet: bytes 131072 to 196607: unsupported: sample encoding 0 (ASCII text)\n",
-    }
-
-    expect run_command("coverage --csv --from 2048-03-01 --to 2048-03-01T00:01:22 -c '*.BH?' quiet")
-      == CommandResult {
-        stdout: csv_of([
-          `XX.STA.00.BHZ,2048-03-01T00:00:00.000000Z,2048-03-01T00:01:22.000000Z,82.000000,0.000000,0,100.00`,
-        ]),
-      }
-  })
-}
-
-test "a header across a cut record's end still counts, if none begins at that end" with scenarios {
-  next = spacious(4, [5, 6, 7, 8]).bytes()
-  with_tool(() => {
-    write_file("cut", spacious(0).bytes()[..65_516] + next)
-    dumped = run_command("dump cut")
-    expect dumped.exit_code == 3 and values(dumped) == [5, 6, 7, 8]
-    expect dumped.stderr == "mseed: cut: bytes 0 to 65515: {inside}\n"
-  })
 }
 
 test "a command and a file are needed" with scenarios {
