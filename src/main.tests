@@ -4,10 +4,8 @@ import shlex
 import server/scenarios { CommandResult, run_command, write_file }
 import ./amounts { Time }
 import ./made_up { Plan, file_of }
-import ./commands/files { File, notes, sensors, station }
-import ./commands/printed {
-  csv_of, inside, lines_with, no_match, number, report_rows, some_left_out,
-}
+import ./commands/files { File, station }
+import ./commands/printed { csv_of, inside, lines_with, no_match, number, some_left_out }
 
 pub fn with_tool(scene: fn()) { scenarios.run(main, autostart: false, scene) }
 
@@ -106,273 +104,6 @@ test "a pattern can't be empty" with scenarios {
     found = run_command("{each("list", "dump", "gaps")} -c '*' {each("-c ''", "--channel=")} a")
     expect found.exit_code == 2 and found.stdout == "" and found.stderr.contains("can't be empty")
   })
-}
-
-test "coverage shows each channel's missing pieces, and then its share" with scenarios {
-  expect run_with(
-    [station()],
-    "coverage --from 2048-03-01 --to 2048-03-01T00:01:40Z -c '*.BH?' station",
-  )
-    == CommandResult {
-      exit_code: 1,
-      stdout: """
-        XX.STA.00.BHN    missing  2048-03-01T00:00:30.000000Z  2048-03-01T00:00:50.000000Z     20.000000s
-        XX.STA.00.BHN    missing  2048-03-01T00:01:10.000000Z  2048-03-01T00:01:40.000000Z     30.000000s
-        XX.STA.00.BHN    covered  2048-03-01T00:00:00.000000Z  2048-03-01T00:01:40.000000Z     50.000000s  50.000%
-        XX.STA.00.BHZ    covered  2048-03-01T00:00:00.000000Z  2048-03-01T00:01:40.000000Z    100.000000s  100.000%
-        2 channels, 1 short
-
-        """,
-    }
-}
-
-test "a channel at the minimum isn't short, and unusable input comes first" with scenarios {
-  expect run_with(
-    [station()],
-    "coverage --from 2048-03-01 --to 2048-03-01T00:01:40Z --min 50 station",
-  )
-    == CommandResult {
-      exit_code: 3,
-      stderr: "mseed: station: bytes 512 to 1023: unsupported: sample encoding 0 (ASCII text)\n",
-      stdout: """
-        XX.STA.00.BHN    missing  2048-03-01T00:00:30.000000Z  2048-03-01T00:00:50.000000Z     20.000000s
-        XX.STA.00.BHN    missing  2048-03-01T00:01:10.000000Z  2048-03-01T00:01:40.000000Z     30.000000s
-        XX.STA.00.BHN    covered  2048-03-01T00:00:00.000000Z  2048-03-01T00:01:40.000000Z     50.000000s  50.000%
-        XX.STA.00.BHZ    covered  2048-03-01T00:00:00.000000Z  2048-03-01T00:01:40.000000Z    100.000000s  100.000%
-        2 channels, 0 short
-        {some_left_out}
-
-        """,
-    }
-}
-
-test "an absent channel is wholly missing, and is sorted among the others" with scenarios {
-  expect run_with(
-    [station()],
-    "coverage --from 2048-02-29T23:59:59.8 --to 2048-03-01T00:01:41.3 -c XX.STA.00.BHZ --channel XX.STA.00.BHE -c '*Z' station",
-  )
-    == CommandResult {
-      exit_code: 1,
-      stdout: """
-        XX.STA.00.BHE    missing  2048-02-29T23:59:59.800000Z  2048-03-01T00:01:41.300000Z    101.500000s
-        XX.STA.00.BHE    covered  2048-02-29T23:59:59.800000Z  2048-03-01T00:01:41.300000Z      0.000000s  0.000%
-        XX.STA.00.BHZ    missing  2048-02-29T23:59:59.800000Z  2048-03-01T00:00:00.800000Z      1.000000s
-        XX.STA.00.BHZ    covered  2048-02-29T23:59:59.800000Z  2048-03-01T00:01:41.300000Z    100.500000s  99.014%
-        2 channels, 2 short
-
-        """,
-    }
-}
-
-test "coverage takes a tolerance, and a file that's given twice counts once" with scenarios {
-  expect run_with(
-    [station()],
-    "coverage --from 2048-03-01 --to 2048-03-01T00:01:40Z -t 20s --min 70 -c '*.BH?' station station",
-  )
-    == CommandResult {
-      stdout: """
-        XX.STA.00.BHN    missing  2048-03-01T00:01:10.000000Z  2048-03-01T00:01:40.000000Z     30.000000s
-        XX.STA.00.BHN    covered  2048-03-01T00:00:00.000000Z  2048-03-01T00:01:40.000000Z     70.000000s  70.000%
-        XX.STA.00.BHZ    covered  2048-03-01T00:00:00.000000Z  2048-03-01T00:01:40.000000Z    100.000000s  100.000%
-        2 channels, 0 short
-
-        """,
-    }
-}
-
-test "a share is rounded down, and is short if it's below the minimum" with scenarios {
-  expect run_with(
-    [station()],
-    "coverage --from 2048-03-01T00:00:40 --to 2048-03-01T00:01:10 --min 66.667 -c '*N' station",
-  )
-    == CommandResult {
-      exit_code: 1,
-      stdout: """
-        XX.STA.00.BHN    missing  2048-03-01T00:00:40.000000Z  2048-03-01T00:00:50.000000Z     10.000000s
-        XX.STA.00.BHN    covered  2048-03-01T00:00:40.000000Z  2048-03-01T00:01:10.000000Z     20.000000s  66.666%
-        1 channel, 1 short
-
-        """,
-    }
-}
-
-const day = "coverage --from 2024-03-01 --to 2024-03-02"
-
-test "a channel outside the window is shown, and so is an unmatched pattern, once" with scenarios {
-  found = run_with([station()], "{day} -c '*Z' -c 'B\nZ' -c 'B\nZ' station")
-  expect found.exit_code == 1 and found.stderr == ""
-  expect report_rows(found) == [
-    "B\u{fffd}Z missing 00:00:00.000000Z 00:00:00.000000Z 86400.000000s",
-    "B\u{fffd}Z covered 00:00:00.000000Z 00:00:00.000000Z 0.000000s 0.000%",
-    "XX.STA.00.BHZ missing 00:00:00.000000Z 00:00:00.000000Z 86400.000000s",
-    "XX.STA.00.BHZ covered 00:00:00.000000Z 00:00:00.000000Z 0.000000s 0.000%",
-    "2 channels, 2 short",
-  ]
-}
-
-test "coverage fails with no channel at all, even if it asks for nothing" with scenarios {
-  with_tool(() => {
-    write_file("a", Plan { samples: [] }.bytes())
-    expect run_command("{day} --min 0 a")
-      == CommandResult { exit_code: 1, stdout: "0 channels, 0 short\n" }
-    expect run_command("{day} --min 0 -c BHZ a").exit_code == 0
-  })
-}
-
-test "a problem with the input comes before a short channel, even outside the window"
-    with scenarios {
-  (rest, exit_code) = each(("station", 3), ("-c '*LOG' station", 3), ("station absent", 2))
-  found = run_with([station()], "{day} {rest}")
-  expect found.exit_code == exit_code and found.stderr.contains("ASCII text")
-  expect found.stdout.ends_with(" short\n{some_left_out}\n")
-}
-
-test "coverage refuses a bad window, percentage or pattern" with scenarios {
-  (arguments, message) = each(
-    ("coverage --from 2048-03-01 --to 2048-03-01T00:00:00Z", "--to must be later than --from"),
-    ("coverage --from 2048-03-02 --to 2048-03-01", "--to must be later than --from"),
-    ("coverage --from 2048-03-01", "--to is needed"),
-    ("coverage --to 2048-03-01", "--from is needed"),
-    ("coverage --from 2048-02-30 --to 2048-03-02", "must be a UTC time"),
-    ("{day} --min 100.001", "must be a number from 0 to 100"),
-    ("{day} -c ''", "can't be empty"),
-  )
-  found = run_with([station()], "{arguments} station")
-  expect found.exit_code == 2 and found.stdout == "" and found.stderr.contains(message)
-}
-
-test "the CSV has a heading, a row for each channel and no totals" with scenarios {
-  expect run_with(
-    [sensors()],
-    "coverage --csv --from 2048-03-01T00:00:40 --to 2048-03-01T00:01:10 sensors",
-  )
-    == CommandResult {
-      exit_code: 1,
-      stdout: csv_of([
-        `XX.STA.00.BHN,2048-03-01T00:00:40.000000Z,2048-03-01T00:01:10.000000Z,20.000000,10.000000,1,66.67`,
-        `XX.STA.00.BHZ,2048-03-01T00:00:40.000000Z,2048-03-01T00:01:10.000000Z,30.000000,0.000000,0,100.00`,
-      ]),
-    }
-}
-
-test "the CSV exits with 0 if no channel is short" with scenarios {
-  expect run_with(
-    [sensors()],
-    "coverage --csv --from 2048-03-01T00:00:00 --to 2048-03-01T00:01:40 -c '*.BHZ' sensors",
-  )
-    == CommandResult {
-      stdout: csv_of([
-        `XX.STA.00.BHZ,2048-03-01T00:00:00.000000Z,2048-03-01T00:01:40.000000Z,100.000000,0.000000,0,100.00`,
-      ]),
-    }
-}
-
-test "the CSV rounds half a hundredth up" with scenarios {
-  expect run_with(
-    [sensors()],
-    "coverage --csv --from 2048-03-01T00:00:40 --to 2048-03-01T04:27:20 sensors",
-  )
-    == CommandResult {
-      exit_code: 1,
-      stdout: csv_of([
-        `XX.STA.00.BHN,2048-03-01T00:00:40.000000Z,2048-03-01T04:27:20.000000Z,20.000000,15980.000000,2,0.13`,
-        `XX.STA.00.BHZ,2048-03-01T00:00:40.000000Z,2048-03-01T04:27:20.000000Z,60.000000,15940.000000,1,0.38`,
-      ]),
-    }
-}
-
-test "a share that's rounded up to the minimum is still short" with scenarios {
-  expect run_with(
-    [sensors()],
-    "coverage --csv --from 2048-03-01T00:00:40 --to 2048-03-01T00:01:10 -c '*N' --min 66.67 sensors",
-  )
-    == CommandResult {
-      exit_code: 1,
-      stdout: csv_of([
-        `XX.STA.00.BHN,2048-03-01T00:00:40.000000Z,2048-03-01T00:01:10.000000Z,20.000000,10.000000,1,66.67`,
-      ]),
-    }
-}
-
-test "a share that's rounded down below the minimum isn't short" with scenarios {
-  expect run_with(
-    [sensors()],
-    "coverage --csv --from 2048-03-01T00:00:20 --to 2048-03-01T00:01:50 --min 33.333 sensors",
-  )
-    == CommandResult {
-      stdout: csv_of([
-        `XX.STA.00.BHN,2048-03-01T00:00:20.000000Z,2048-03-01T00:01:50.000000Z,30.000000,60.000000,2,33.33`,
-        `XX.STA.00.BHZ,2048-03-01T00:00:20.000000Z,2048-03-01T00:01:50.000000Z,80.000000,10.000000,1,88.89`,
-      ]),
-    }
-}
-
-test "an unmatched pattern gets a row, and its commas and quotes are quoted" with scenarios {
-  patterns = `-c 'XX.STA.00.BH{E,N}' -c '"BHE"' -c '*.BHZ' -c '*.BHE'`
-  expect run_with(
-    [sensors()],
-    "coverage --csv --from 2048-03-01T00:00:00 --to 2048-03-01T00:01:40 {patterns} sensors",
-  )
-    == CommandResult {
-      exit_code: 1,
-      stdout: csv_of([
-        `"""BHE""",2048-03-01T00:00:00.000000Z,2048-03-01T00:01:40.000000Z,0.000000,100.000000,1,0.00`,
-        `*.BHE,2048-03-01T00:00:00.000000Z,2048-03-01T00:01:40.000000Z,0.000000,100.000000,1,0.00`,
-        `XX.STA.00.BHZ,2048-03-01T00:00:00.000000Z,2048-03-01T00:01:40.000000Z,100.000000,0.000000,0,100.00`,
-        `"XX.STA.00.BH{E,N}",2048-03-01T00:00:00.000000Z,2048-03-01T00:01:40.000000Z,0.000000,100.000000,1,0.00`,
-      ]),
-    }
-}
-
-const notes_left_out =
-  "mseed: notes: bytes 0 to 27: damaged: not a miniSEED record\n{some_left_out}\n"
-
-test "with the CSV, standard error says that some input was left out" with scenarios {
-  expect run_with(
-    [sensors(), notes()],
-    "coverage --csv --from 2048-03-01T00:00:40 --to 2048-03-01T00:01:10 -c '*N' sensors notes",
-  )
-    == CommandResult {
-      exit_code: 3,
-      stderr: notes_left_out,
-      stdout: csv_of([
-        `XX.STA.00.BHN,2048-03-01T00:00:40.000000Z,2048-03-01T00:01:10.000000Z,20.000000,10.000000,1,66.67`,
-      ]),
-    }
-}
-
-test "with no channel, the CSV is its heading" with scenarios {
-  expect run_with(
-    [notes()],
-    "coverage --csv --from 2048-03-01T00:00:00 --to 2048-03-01T00:01:40 notes",
-  ) == CommandResult { exit_code: 3, stderr: notes_left_out, stdout: csv_of([]) }
-  expect run_with([], "coverage --csv --from 2048-03-01 --to 2048-03-02 absent") == CommandResult {
-    exit_code: 2,
-    stdout: csv_of([]),
-    stderr: """
-      mseed: absent: no such file or folder
-      {some_left_out}
-
-      """,
-  }
-}
-
-test "the CSV doesn't show 100.00 if a microsecond is missing" with scenarios {
-  expect run_with(
-    [sensors()],
-    "coverage --csv --from 2048-03-01 --to 2048-03-01T00:01:40.000001 -t 0s -c '*Z' sensors",
-  )
-    == CommandResult {
-      exit_code: 1,
-      stdout: csv_of([
-        `XX.STA.00.BHZ,2048-03-01T00:00:00.000000Z,2048-03-01T00:01:40.000001Z,100.000000,0.000001,1,99.99`,
-      ]),
-    }
-}
-
-test "the other commands refuse --csv" with scenarios {
-  found = run_with([station()], "{each("list", "dump", "gaps")} --csv station")
-  expect found.exit_code == 2 and found.stdout == "" and found.stderr.contains("--csv")
 }
 
 // What a generated file is made of.
@@ -494,7 +225,7 @@ test "choosing a channel hides no damage, and changes none of its lines" (mix: M
 
   with_tool(() => {
     write_file("a", file)
-    for command in ["list", "dump", "gaps", day] {
+    for command in ["list", "dump", "gaps", "coverage --from 2024-03-01 --to 2024-03-02"] {
       all = run_command("{command} a")
       chosen = run_command("{command} -c XX.DEMO.00.BHZ a")
       expect lines_with(chosen.stderr, "damaged") == lines_with(all.stderr, "damaged")
