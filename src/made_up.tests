@@ -3,6 +3,7 @@ import ./spans
 
 // By default, a record has four samples at 1 Hz, and starts at 2024-03-01T12:00:00Z.
 pub data Plan {
+  quality: Char = 'D',
   station: Text = "DEMO ",
   location: Text = "00",
   channel: Text = "BHZ",
@@ -59,7 +60,7 @@ pub fn Plan.bytes(self) -> List<u8> {
   last_link = @blockette_100 else 0
   data_offset = @data_offset else @first_blockette + 16
 
-  var out = concat(["000001D {@station}{@location}{@channel}XX"])
+  var out = concat(["000001{@quality} {@station}{@location}{@channel}XX"])
   out += number(@year, 2, little) + number(@day, 2, little)
   out.extend([u8(@hour + @second / 3600), u8(@second / 60 % 60), u8(@second % 60), 0])
   for field in [Int(@ticks), @samples.size, @factor, @multiplier] {

@@ -1,7 +1,7 @@
 // The output of `coverage --csv`.
 import server/scenarios { CommandResult }
 import ../main { run_with }
-import ./files { notes, sensors, station }
+import ./files { drift, notes, sensors, station }
 import ./printed { csv_of, some_left_out }
 
 test "the CSV has a heading, a row for each channel and no totals" with scenarios {
@@ -134,6 +134,7 @@ test "the CSV doesn't show 100.00 if a microsecond is missing" with scenarios {
 }
 
 test "the other commands refuse --csv" with scenarios {
-  found = run_with([station()], "{each("list", "dump", "gaps")} --csv station")
+  file = each(station(), drift())
+  found = run_with([file], "{each("list", "dump", "gaps")} --csv {file.name}")
   expect found.exit_code == 2 and found.stdout == "" and found.stderr.contains("--csv")
 }

@@ -1,7 +1,7 @@
-// The files that several tests of the commands share. Their records are at 1 Hz, and their times
-// count from the start of 2048-03-01.
+// The files that several tests of the commands share. Their seconds count from the start of
+// 2048-03-01.
 import server/scenarios { write_file }
-import ../made_up { Plan, file_of }
+import ../made_up { Plan, file_of, spacious }
 
 pub data File { name: Text, contents: List<u8> }
 
@@ -26,6 +26,22 @@ pub fn station() -> File {
     at_midnight("BHN", 30),
   ])
   File { name: "station", contents }
+}
+
+// BHZ has seconds 0 to 8 and 10 to 14, if its second record is corrected and its third isn't.
+pub fn drift() -> File {
+  short = Plan { ..spacious(3, [258, 513, 7, 8]), encoding: 1, are_samples_little: true }
+  contents = file_of([
+    spacious(0, [1, 2, 3, 4]),
+    Plan { ..short, quality: 'Q', correction: 10_000 },
+    Plan { ..spacious(10, [9, 10, 11, 12]), correction: 10_000, is_applied: true },
+  ])
+  File { name: "drift", contents }
+}
+
+// The control header that begins a full SEED volume.
+pub fn volume() -> File {
+  File { name: "volume", contents: "000001V 0100018 2.408~~~~~".pad_end(256).into_bytes() }
 }
 
 pub fn notes() -> File {

@@ -1,7 +1,8 @@
 // The report and the exit code of `gaps`.
 import server/scenarios { CommandResult, run_command, write_file }
-import ../made_up { Plan, file_of }
-import ../main { with_tool }
+import ../made_up { Plan, file_of, spacious }
+import ../main { run_with, with_tool }
+import ./files { File, drift }
 import ./printed { no_match, report_rows, rows, some_left_out }
 
 test "gaps reports each channel, whatever the order of the files" with scenarios {
@@ -113,4 +114,51 @@ test "records with no samples aren't complete data, though they're no problem" w
     expect run_command("dump idle") == CommandResult {}
     expect run_command("list idle").exit_code == 0
   })
+}
+
+// It has seconds 13 to 16 of `drift`'s channel, at twice the rate.
+fn later() -> File {
+  File { name: "later", contents: Plan { ..spacious(13, [1, 2, 3, 4, 5, 6]), factor: 2 }.bytes() }
+}
+
+test "a stretch at another rate can overlap the one before it" with scenarios {
+  expect run_with([drift(), later()], "gaps later drift") == CommandResult {
+    exit_code: 1,
+    stdout: """
+      XX.STA.00.BHZ    stretch  2048-03-01T00:00:00.000000Z  2048-03-01T00:00:08.000000Z      8.000000s  1Hz, 8 samples, 2 records
+      XX.STA.00.BHZ    gap      2048-03-01T00:00:08.000000Z  2048-03-01T00:00:10.000000Z      2.000000s
+      XX.STA.00.BHZ    stretch  2048-03-01T00:00:10.000000Z  2048-03-01T00:00:14.000000Z      4.000000s  1Hz, 4 samples, 1 record
+      XX.STA.00.BHZ    overlap  2048-03-01T00:00:13.000000Z  2048-03-01T00:00:14.000000Z      1.000000s
+      XX.STA.00.BHZ    stretch  2048-03-01T00:00:13.000000Z  2048-03-01T00:00:16.000000Z      3.000000s  2Hz, 6 samples, 1 record
+      1 channel, 3 stretches, 1 gap, 1 overlap
+
+      """,
+  }
+}
+
+test "a wide tolerance hides a gap and an overlap, but not a change of rate" with scenarios {
+  expect run_with([drift(), later()], "gaps -t 2s drift later") == CommandResult {
+    stdout: """
+      XX.STA.00.BHZ    stretch  2048-03-01T00:00:00.000000Z  2048-03-01T00:00:14.000000Z     14.000000s  1Hz, 12 samples, 3 records
+      XX.STA.00.BHZ    stretch  2048-03-01T00:00:13.000000Z  2048-03-01T00:00:16.000000Z      3.000000s  2Hz, 6 samples, 1 record
+      1 channel, 2 stretches, 0 gaps, 0 overlaps
+
+      """,
+  }
+}
+
+test "an empty file and an absent one don't stop the report" with scenarios {
+  empty = File { name: "empty", contents: [] }
+  expect run_with([empty, drift()], "gaps empty absent drift") == CommandResult {
+    exit_code: 2,
+    stderr: "mseed: empty: the file is empty\nmseed: absent: no such file or folder\n",
+    stdout: """
+      XX.STA.00.BHZ    stretch  2048-03-01T00:00:00.000000Z  2048-03-01T00:00:08.000000Z      8.000000s  1Hz, 8 samples, 2 records
+      XX.STA.00.BHZ    gap      2048-03-01T00:00:08.000000Z  2048-03-01T00:00:10.000000Z      2.000000s
+      XX.STA.00.BHZ    stretch  2048-03-01T00:00:10.000000Z  2048-03-01T00:00:14.000000Z      4.000000s  1Hz, 4 samples, 1 record
+      1 channel, 2 stretches, 1 gap, 0 overlaps
+      {some_left_out}
+
+      """,
+  }
 }

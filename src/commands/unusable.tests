@@ -1,7 +1,8 @@
 // How input that's damaged, unsupported or absent is reported.
-import server/scenarios { run_command, write_file }
+import server/scenarios { CommandResult, run_command, write_file }
 import ../made_up { Plan, file_of }
-import ../main { with_tool }
+import ../main { run_with, with_tool }
+import ./files { volume }
 
 test "each run of a problem is reported once, and the rest is read" with scenarios {
   with_tool(() => {
@@ -20,10 +21,8 @@ test "each run of a problem is reported once, and the rest is read" with scenari
 }
 
 test "a file that isn't miniSEED 2 is named for what it is" with scenarios {
-  var volume = copy "000001V 0100018 2.408~~~~~".bytes
-  volume.grow_to(256, ' ')
   (contents, message) = each(
-    (volume + Plan {}.bytes(), "unsupported: a full SEED volume"),
+    (volume().contents + Plan {}.bytes(), "unsupported: a full SEED volume"),
     (concat(["MS", [u8(3), 0, 0]]), "unsupported: miniSEED 3"),
     (concat(["hello"]), "bytes 0 to 4: damaged: not a miniSEED record"),
     (List<u8>(), "the file is empty"),
@@ -43,4 +42,15 @@ test "a missing file doesn't stop the others" with scenarios {
     expect listed.exit_code == 2 and listed.stdout.contains("a@0")
     expect listed.stderr == "mseed: missing: no such file or folder\n"
   })
+}
+
+test "list prints only its heading for a full SEED volume" with scenarios {
+  expect run_with([volume()], "list volume") == CommandResult {
+    exit_code: 3,
+    stderr: "mseed: volume: unsupported: a full SEED volume\n",
+    stdout: """
+      CHANNEL          Q  START                        SAMPLES  RATE     ENCODING  ORDER   BYTES  CORRECTION           MICROS  CLOCK  PLACE
+
+      """,
+  }
 }
