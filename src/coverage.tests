@@ -1,5 +1,6 @@
 import random
-import ./made_up { span }
+import ./bursts { Burst, draw_fixed, draw_hertz, units_per_micro }
+import ./made_up { exact_span, slow_span, span, tolerance_in }
 
 // Returns the missing pieces of a window. All the times are in milliseconds.
 fn holes(
@@ -10,12 +11,6 @@ fn holes(
 ) -> List<(Int, Int)> {
   missing(spans, Interval { start: start * 1000, end: end * 1000 }, tolerance)
     .map(piece => (piece.start / 1000, piece.end / 1000))
-}
-
-// Returns a span with one sample every ten seconds.
-fn slow(start_ms: Int, count: Int) -> Span {
-  spans.span_of(start_ms * 1000, count, spans.Rate { samples: 1, seconds: 10 })
-    else panic("the span ends in range")
 }
 
 test "the edges and the gaps are missing, and overlapped time isn't" {
@@ -48,8 +43,8 @@ test "the end is missing if it's more than the tolerance" {
 }
 
 test "an edge is judged by the record there, or the fastest of those that tie" {
-  expect holes([slow(2000, 1), span(2000, 10)], 0, 14_000) == [(0, 2000), (12_000, 14_000)]
-  expect holes([slow(2000, 1), span(3000, 8)], 0, 14_000) == []
+  expect holes([slow_span(2000, 1), span(2000, 10)], 0, 14_000) == [(0, 2000), (12_000, 14_000)]
+  expect holes([slow_span(2000, 1), span(3000, 8)], 0, 14_000) == []
 }
 
 test "a fraction of a microsecond puts a record inside the window" {
@@ -59,44 +54,20 @@ test "a fraction of a microsecond puts a record inside the window" {
 }
 
 test "a repeat doesn't make a gap, even where it would in a timeline" {
-  once = [slow(0, 1), span(1000, 5), span(6000, 5), slow(12_000, 1)]
+  once = [slow_span(0, 1), span(1000, 5), span(6000, 5), slow_span(12_000, 1)]
   twice = once[..] + [span(6000, 5)]
   expect gaps_of(timeline.timeline(twice, :half_period)).size == 1
   expect holes(once, 0, 22_000) == [] and holes(twice, 0, 22_000) == []
 }
 
 test "the share is rounded down, so a missing microsecond keeps even centuries under 100%" {
-  long = spans.span_of(0, 100, spans.Rate { samples: 1, seconds: 1 << 30 })
-    else panic("the span ends in range")
+  long = exact_span(0, 100, samples: 1, seconds: 1 << 30)
   (extra, share) = each((0, "100.000"), (1, "99.999"))
   found = measure([long], Interval { start: 0, end: long.end + extra }, :fixed(0s))
   expect found.covered == long.end and "{found.share}" == share
 }
 
-// The model follows the ticket's words, in units that make every half period whole. The rates are
-// so high that a time often lies just at a tolerance's edge, and ends often tie.
-const units_per_micro = 42
-const rates = [50_000, 140_000, 250_000, 300_000, 1_000_000]
-
-data Burst { start: Int, count: Int, hertz: Int }
-
-fn Burst.period(self) -> Int { units_per_micro * 1_000_000 / @hertz }
-
-fn Burst.end(self) -> Int { @start * units_per_micro + @count * @period() }
-
-fn Burst.allowed(self, fixed: Int?) -> Int {
-  fixed.map(micros => micros * units_per_micro) else @period() / 2
-}
-
-fn Burst.to_span(self) -> Span {
-  spans.span_of(@start, @count, spans.Rate { samples: @hertz, seconds: 1 })
-    else panic("the span ends in range")
-}
-
-fn tolerance_of(fixed: Int?) -> Tolerance {
-  if fixed is some(micros) { :fixed(micros * 1us) } else { :half_period }
-}
-
+// Returns the missing pieces, as README.md lists them under "What counts as missing".
 fn model(bursts: [Burst], start: Int, end: Int, fixed: Int?) -> List<Interval> {
   inside = Set.of(bursts)
     .keys()
@@ -116,7 +87,7 @@ fn model(bursts: [Burst], start: Int, end: Int, fixed: Int?) -> List<Interval> {
   }
 
   // The timeline has models of its own.
-  for entry in timeline.timeline(inside.map(burst => burst.to_span()), tolerance_of(fixed)) {
+  for entry in timeline.timeline(inside.map(burst => burst.to_span()), tolerance_in(1us, fixed)) {
     gap = entry.fault else continue
     if gap.kind is :gap { pieces.push(Interval { start: gap.start, end: gap.end }) }
   }
@@ -127,9 +98,9 @@ fn model(bursts: [Burst], start: Int, end: Int, fixed: Int?) -> List<Interval> {
 test "it agrees with the model, however the records are repeated and ordered" (seed: u32) {
   var rng = random.new(seed)
   for _ in 0..100 {
-    fixed = if rng.below(2) == 0 { none } else { some(Int(rng.below(5))) }
+    fixed = draw_fixed(edit rng)
     bursts = List.filled_by(rng.below(8), _ => {
-      Burst { start: rng.below(60) - 30, count: 1 + rng.below(3), hertz: rates[rng.below(5)] }
+      Burst { start: rng.below(60) - 30, count: 1 + rng.below(3), hertz: draw_hertz(edit rng) }
     })
 
     start = rng.below(60) - 40
@@ -137,7 +108,7 @@ test "it agrees with the model, however the records are repeated and ordered" (s
     var given = bursts.flat_map(burst => List.filled(1 + rng.below(3), burst.to_span()))
     rng.shuffle(edit given)
 
-    found = missing(given, Interval { start, end }, tolerance_of(fixed))
+    found = missing(given, Interval { start, end }, tolerance_in(1us, fixed))
     expect found == model(bursts, start, end, fixed)
     for record in given {
       for index in 0..record.count {

@@ -1,5 +1,6 @@
-// Makes up records for the tests. The bytes follow the SEED manual, and use none of the program.
-import ./spans
+// Makes up records, spans and tolerances for the tests. A record's bytes follow the SEED manual,
+// and use none of the program.
+import ./spans { Rate, Span, Tolerance }
 
 // By default, a record has four samples at 1 Hz, and starts at 2024-03-01T12:00:00Z.
 pub data Plan {
@@ -103,8 +104,22 @@ pub fn Plan.bytes_ending_chain_from(self, lead: Int) -> List<u8> {
 
 pub fn file_of(plans: [Plan]) -> List<u8> { plans.flat_map(plan => plan.bytes()) }
 
-// Returns the span of so many samples from a start in milliseconds.
-pub fn span(start_ms: Int, count: Int, hertz: Int = 1) -> spans.Span {
-  spans.span_of(start_ms * 1000, count, spans.Rate { samples: hertz, seconds: 1 })
-    else panic("the span ends in range")
+// Returns the span of `count` samples, at a rate of so many `samples` in so many `seconds`.
+pub fn exact_span(start_micros: Int, count: Int, samples: Int, seconds: Int = 1) -> Span {
+  spans.span_of(start_micros, count, Rate { samples, seconds }) else panic("the span ends in range")
+}
+
+// Most tests only need a start in milliseconds, and a rate in whole hertz.
+pub fn span(start_ms: Int, count: Int, hertz: Int = 1) -> Span {
+  exact_span(start_ms * 1000, count, hertz)
+}
+
+// Returns a span with one sample every ten seconds.
+pub fn slow_span(start_ms: Int, count: Int) -> Span {
+  exact_span(start_ms * 1000, count, samples: 1, seconds: 10)
+}
+
+// Returns a tolerance of so many units, or for none, the default.
+pub fn tolerance_in(unit: Duration, count: Int?) -> Tolerance {
+  if count is some(given) { :fixed(given * unit) } else { :half_period }
 }

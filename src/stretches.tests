@@ -1,4 +1,4 @@
-import ./made_up { span }
+import ./made_up { span, tolerance_in }
 
 // Returns each stretch's start and end in milliseconds, and its number of records.
 fn joined(spans: [Span], tolerance: Tolerance = :half_period) -> List<(Int, Int, Int)> {
@@ -46,7 +46,7 @@ type Slack = Int where 0 <= it <= 3
 type Runs = List<List<Seconds>> where it.size <= 4
 
 test "overlapping runs at different rates are each one stretch" (runs: Runs, slack: Slack?) {
-  tolerance: Tolerance = if slack is some(seconds) { :fixed(seconds * 1s) } else { :half_period }
+  tolerance = tolerance_in(1s, slack)
   var records = List<Span>(), expected = List<(Int, Int, Int)>()
   for index, lengths in runs {
     // Each run begins well inside the first record of those before it.

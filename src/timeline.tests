@@ -1,5 +1,6 @@
 import random
-import ./made_up { span }
+import ./bursts { Burst, draw_fixed, draw_hertz, units_per_micro }
+import ./made_up { slow_span, span, tolerance_in }
 
 // Returns each gap and overlap, with its times in milliseconds.
 fn breaks(spans: [Span], tolerance: Tolerance = :half_period) -> List<(BreakKind, Int, Int)> {
@@ -36,16 +37,14 @@ test "a change of rate doesn't hide a gap, and isn't one" {
 }
 
 test "a slow record's tolerance doesn't hide an overlap between fast ones" {
-  slow = spans.span_of(0, 1, spans.Rate { samples: 1, seconds: 10 }) else panic("it ends in range")
+  slow = slow_span(0, 1)
   fast = span(6000, 100, hertz: 100)
   expect breaks([slow, fast]) == []
   expect breaks([slow, fast, fast]) == [(:overlap, 6000, 7000)]
 }
 
 test "where records overlap, a start that continues a slower stretch isn't a gap" {
-  rate = spans.Rate { samples: 1, seconds: 10 }
-  slow = spans.span_of(0, 1, rate) else panic("it ends in range")
-  next = spans.span_of(12_000_000, 1, rate) else panic("it ends in range")
+  (slow, next) = (slow_span(0, 1), slow_span(12_000, 1))
   expect breaks([slow, span(1000, 1000, hertz: 100), next]) == [(:overlap, 1000, 11_000)]
 }
 
@@ -119,7 +118,7 @@ test "the order of the records makes no difference" (
   seed: u32,
   slack: Slack?,
 ) {
-  tolerance: Tolerance = if slack is some(seconds) { :fixed(seconds * 1s) } else { :half_period }
+  tolerance = tolerance_in(1s, slack)
   spans = sketches.map(sketch => sketch.to_span())
   var shuffled = copy spans, rng = random.new(seed)
   rng.shuffle(edit shuffled)
@@ -127,46 +126,21 @@ test "the order of the records makes no difference" (
 }
 
 // The second model has the default tolerance too, at rates whose periods aren't all whole numbers
-// of microseconds. The rates are so high that a start often lies just at a tolerance's edge. It
-// counts in units that make every half period whole, so it needs none of the program's fractions.
-const units_per_micro = 42
-
-// From the slowest to the fastest, with periods of 20, 7 1/7, 4, 3 1/3 and 1 microseconds.
-table Speed | hertz: Int {
-  slowest   | 50_000
-  sevenths  | 140_000
-  even      | 250_000
-  thirds    | 300_000
-  fastest   | 1_000_000
-}
-
-data Burst { start: Int, count: Int, speed: Speed }
-
-fn Burst.period(self) -> Int { units_per_micro * 1_000_000 / @speed.hertz }
-
-fn Burst.end(self) -> Int { @start * units_per_micro + @count * @period() }
-
-fn Burst.end_micros(self) -> Int { @end().floor_div(units_per_micro) }
+// of microseconds.
 
 // Says how a record that starts at `next` follows this one. `fixed` is in microseconds.
 fn Burst.miss(self, next: Int, fixed: Int?) -> BreakKind? {
-  allowed = fixed.map(micros => micros * units_per_micro) else @period() / 2
+  allowed = @allowed(fixed)
   late_by = next * units_per_micro - @end()
   if late_by > allowed { :gap } else if -late_by > allowed { :overlap } else { none }
 }
 
-fn Burst.to_span(self) -> Span {
-  spans.span_of(@start, @count, spans.Rate { samples: @speed.hertz, seconds: 1 })
-    else panic("the span ends in range")
-}
-
 fn check_against_model(bursts: [Burst], fixed: Int?) {
-  tolerance: Tolerance = if fixed is some(micros) { :fixed(micros * 1us) } else { :half_period }
-  entries = timeline(bursts.map(burst => burst.to_span()), tolerance)
+  entries = timeline(bursts.map(burst => burst.to_span()), tolerance_in(1us, fixed))
   faults = entries.filter_map(entry => entry.fault)
   gaps = faults.filter(fault => fault.kind is :gap)
 
-  in_order = bursts.sorted_by(burst => (burst.start, burst.count, burst.speed.hertz))
+  in_order = bursts.sorted_by(burst => (burst.start, burst.count, burst.hertz))
   var has_overlap = false
   for index, burst in in_order {
     if in_order[..index].any(earlier => earlier.miss(burst.start, fixed) == :overlap) {
@@ -213,7 +187,7 @@ fn model_stretches(in_order: [Burst], fixed: Int?) -> List<(Int, Int, Int)> {
   for next in 1..=in_order.size {
     last = in_order[first..next].max_by(burst => burst.end()) else panic("first is before next")
     if in_order.get(next) is some(burst)
-        and burst.speed == last.speed
+        and burst.hertz == last.hertz
         and last.miss(burst.start, fixed) is none {
       continue
     }
@@ -228,17 +202,17 @@ fn model_stretches(in_order: [Burst], fixed: Int?) -> List<(Int, Int, Int)> {
 test "it agrees with the model at any tolerance and mix of rates" (seed: u32) {
   var rng = random.new(seed)
   for _ in 0..100 {
-    fixed = if rng.below(2) == 0 { none } else { some(Int(rng.below(5))) }
+    fixed = draw_fixed(edit rng)
 
     // Each record starts near the end of an earlier one, and some start before 1970.
-    var bursts: List<Burst> = [Burst { start: -30, count: 1, speed: Speed.all[rng.below(5)] }]
+    var bursts: List<Burst> = [Burst { start: -30, count: 1, hertz: draw_hertz(edit rng) }]
     for _ in 0..rng.below(8) {
       near = bursts[if rng.below(4) == 0 { rng.below(bursts.size) } else { bursts.size - 1 }]
       reach = (fixed else near.period() / 2 / units_per_micro) + 1
       bursts.push(Burst {
         start: near.end_micros() - reach + rng.below(2 * reach + 2),
         count: 1 + rng.below(4),
-        speed: if rng.below(2) == 0 { near.speed } else { Speed.all[rng.below(5)] },
+        hertz: if rng.below(2) == 0 { near.hertz } else { draw_hertz(edit rng) },
       })
     }
 
