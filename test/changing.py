@@ -2,9 +2,9 @@
 """Changes a file while the built program is reading it."""
 import os
 import pathlib
-import subprocess
 
 from made_up import record
+from program import finish, start, write
 
 CHANGED = "mseed: day: changed while it was read\n"
 day = pathlib.Path("day")
@@ -21,30 +21,24 @@ first, second = version(1990), version(5)
 
 def dump_during(change, contents=first):
     """Makes the change once `dump` has begun. It can't get far, since its output isn't being read."""
-    day.write_bytes(contents)
+    write(day, contents)
     os.utime(day, (1_000_000_000, 1_000_000_000))
-    with subprocess.Popen([os.environ["PROGRAM"], "dump", "day"], bufsize=0, stdout=subprocess.PIPE,
-                          stderr=subprocess.PIPE) as child:
-        start = child.stdout.read(1)
-        change()
-        rest, errors = child.communicate(timeout=120)
-    return child.returncode, errors.decode(), start + rest
-
-
-def write(mode, contents):
-    with open(day, mode) as file:
-        file.write(contents)
+    child = start("dump", "day")
+    first_byte = child.stdout.read(1)
+    change()
+    done = finish(child)
+    return done.returncode, done.stderr, first_byte.decode() + done.stdout
 
 
 def replace(contents):
-    pathlib.Path("new").write_bytes(contents)
+    write("new", contents)
     os.rename("new", day)
 
 
 reported = {
-    "overwritten": lambda: write("r+b", second),
-    "emptied and written again": lambda: write("wb", second),
-    "overwritten and then removed": lambda: (write("r+b", second), day.unlink()),
+    "overwritten": lambda: write(day, second, "r+b"),
+    "emptied and written again": lambda: write(day, second),
+    "overwritten and then removed": lambda: (write(day, second, "r+b"), day.unlink()),
     "emptied": lambda: os.truncate(day, 0),
     "cut by a record": lambda: os.truncate(day, len(first) - 4096),
     "cut by a byte": lambda: os.truncate(day, len(first) - 1),
@@ -57,9 +51,9 @@ for name, change in reported.items():
 assert dump_during(lambda: os.truncate(day, 4096), first[:1 << 20])[:2] == (2, CHANGED)
 
 unchanged = dump_during(lambda: None)
-assert unchanged[:2] == (0, "") and unchanged[2].count(b"\n") == 199_910
+assert unchanged[:2] == (0, "") and unchanged[2].count("\n") == 199_910
 harmless = {
-    "appended to": lambda: write("ab", record(2000, [1])),
+    "appended to": lambda: write(day, record(2000, [1]), "ab"),
     "removed": day.unlink,
     "renamed": lambda: day.rename("old"),
     "replaced": lambda: replace(second),
@@ -72,7 +66,7 @@ for name, change in harmless.items():
 # A named pipe keeps its size and gets a new time as it's written, but isn't a regular file.
 os.mkfifo("pipe")
 os.utime("pipe", (1_000_000_000, 1_000_000_000))
-with subprocess.Popen([os.environ["PROGRAM"], "gaps", "pipe"], stdout=subprocess.PIPE) as child:
-    pathlib.Path("pipe").write_bytes(first)
-    assert child.communicate(timeout=120)[0].endswith(b"1 channel, 2 stretches, 1 gap, 0 overlaps\n")
-assert child.returncode == 1
+child = start("gaps", "pipe")
+write("pipe", first)
+done = finish(child)
+assert done.returncode == 1 and done.stdout.endswith("1 channel, 2 stretches, 1 gap, 0 overlaps\n")
