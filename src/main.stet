@@ -4,9 +4,10 @@ must only panic explicitly
 import cli
 import io
 import ./amounts { Percent, Time }
-import ./availability { Demand }
+import ./coverage_report { Demand }
 import ./channels { Pattern, Patterns }
 import ./coverage { Interval }
+import ./gaps_report
 import ./inputs { Reading }
 import ./listing
 import ./spans { Allowance, Tolerance }
@@ -21,30 +22,34 @@ data Arguments {
 type Command =
   | list(files: Files)                       // list the records
   | dump(files: Files)                       // print each sample's channel, time and value
-  | gaps(files: Files, GapOptions)           // show each channel's stretches, gaps and overlaps
+  | gaps(files: Files, ToleranceOption)      // show each channel's stretches, gaps and overlaps
   | coverage(files: Files, CoverageOptions)  // show how much of a window each channel covers
 
-data GapOptions {
-  tolerance: Allowance?,  // how far a start may miss, as in 5ms (default: half a sample period)
+data ToleranceOption {
+  allowance: Allowance?,  // how far a start may miss, as in 5ms (default: half a sample period)
+}
+
+fn ToleranceOption.value(self) -> Tolerance {
+  if @allowance is some(given) { :fixed(given) } else { :half_period }
+}
+
+spec fn ToleranceOption.asks_for(self, used: Tolerance) -> Bool {
+  if @allowance is some(given) { used == :fixed(given) } else { used is :half_period }
 }
 
 data CoverageOptions {
   start: Time,  // when the window begins, in UTC, as in 2024-03-01 or 2024-03-01T12:00:00
   end: Time,  // when it ends, which it doesn't include
   minimum: Percent = amounts.everything,  // the least that a channel has to cover
-  tolerance: Allowance?,  // how far a start may miss, as in 5ms (default: half a sample period)
+  tolerance: ToleranceOption,
   is_csv: Bool,  // print CSV, with one row for each channel
 } where start.micros < end.micros, "--to must be later than --from"
 
 Arguments is cli.Cli { patterns as "-c --channel PATTERN", command as "COMMAND" }
-GapOptions is cli.Cli { tolerance as "-t --tolerance TIME" }
+ToleranceOption is cli.Cli { allowance as "-t --tolerance TIME" }
 
 CoverageOptions is cli.Cli {
-  start as "--from TIME",
-  end as "--to TIME",
-  minimum as "--min PERCENT",
-  tolerance as "-t --tolerance TIME",
-  is_csv as "--csv"
+  start as "--from TIME", end as "--to TIME", minimum as "--min PERCENT", is_csv as "--csv"
 }
 
 type Files = List<cli.FileOrDash> where it.size > 0
@@ -77,11 +82,11 @@ fn dump(files: Files, patterns: [Pattern]) -> u8 {
   exit_code(outcome.report_unmatched(), is_complete: true)
 }
 
-fn gaps(files: Files, patterns: [Pattern], options: GapOptions) -> u8 {
+fn gaps(files: Files, patterns: [Pattern], tolerance: ToleranceOption) -> u8 {
   // The exit code follows from the survey, which is made with the user's tolerance. Data is only
   // complete if there is some.
-  claim any Survey.report(gathered, used, _) returned totals {
-    (if options.tolerance is some(given) { used == :fixed(given) } else { used is :half_period })
+  claim any gaps_report.print_report(gathered, used) returned totals {
+    tolerance.asks_for(used)
       and (if result == 0 { gathered.by_channel.size > 0 and totals.is_continuous() })
       and (if result == 1 { gathered.by_channel.size == 0 or not totals.is_continuous() })
   }
@@ -89,61 +94,50 @@ fn gaps(files: Files, patterns: [Pattern], options: GapOptions) -> u8 {
   var survey = Survey()
   outcome = inputs.each_record(files, patterns, (record, _) => survey.add(record))
 
-  totals = survey.report(tolerance_of(options.tolerance), line => Console.print(line))
-  print_summary("{totals}", outcome.reading)
-  exit_code(outcome.report_unmatched(), totals.channels > 0 and totals.is_continuous())
+  totals = gaps_report.print_report(survey, tolerance.value())
+  warn_of_left_out(outcome.reading, :stdout)
+  exit_code(outcome.report_unmatched(), totals.is_complete())
 }
 
-fn cover(files: Files, patterns: [Pattern], options: CoverageOptions) -> u8 {
+fn coverage(files: Files, patterns: [Pattern], options: CoverageOptions) -> u8 {
   // The exit code follows from the report, which is made with what the user asked for.
-  claim any availability.report(_, _, used, _) returned tally {
+  claim any coverage_report.each_channel(_, _, used, _) returned tally {
     used.window.start == options.start.micros
       and used.window.end == options.end.micros
       and used.minimum == options.minimum
-      and (if options.tolerance is some(given) {
-        used.tolerance == :fixed(given)
-      } else {
-        used.tolerance is :half_period
-      })
+      and options.tolerance.asks_for(used.tolerance)
       and (if result <= 1 { (result == 0) == (tally.channels > 0 and tally.short == 0) })
   }
 
   demand = Demand {
     window: Interval { start: options.start.micros, end: options.end.micros },
-    tolerance: tolerance_of(options.tolerance),
+    tolerance: options.tolerance.value(),
     minimum: options.minimum,
   }
 
   var survey = Survey()
   outcome = inputs.each_record(files, patterns, (record, _) => survey.add(record))
 
-  if options.is_csv { Console.print(availability.csv_heading) }
-  tally = availability.report(survey, outcome.unmatched, demand, (name, found) => {
-    if options.is_csv {
-      Console.print(availability.csv_row(name, found, demand.window))
-    } else {
-      availability.print_channel(name, found, demand.window, line => Console.print(line))
-    }
-  })
-
-  if not options.is_csv {
-    print_summary("{tally}", outcome.reading)
-  } else if outcome.reading is not :whole {
-    io.print_error(left_out)
+  // Nothing else may be printed among the lines of a CSV.
+  (tally, warnings) = if options.is_csv {
+    (coverage_report.print_csv(survey, outcome.unmatched, demand), Stream.stderr)
+  } else {
+    (coverage_report.print_report(survey, outcome.unmatched, demand), Stream.stdout)
   }
 
-  exit_code(outcome.reading, tally.is_enough())
+  warn_of_left_out(outcome.reading, warnings)
+  exit_code(outcome.reading, tally.is_complete())
 }
 
-fn tolerance_of(option: Allowance?) -> Tolerance {
-  if option is some(given) { :fixed(given) } else { :half_period }
-}
+type Stream = stdout | stderr
 
-const left_out = "Some input couldn't be used, and is left out above."
-
-fn print_summary(counts: Str, reading: Reading) {
-  Console.print(counts)
-  if reading is not :whole { Console.print(left_out) }
+fn warn_of_left_out(reading: Reading, stream: Stream) {
+  if reading is :whole { return }
+  warning = "Some input couldn't be used, and is left out above."
+  match stream {
+    :stdout => Console.print(warning)
+    :stderr => io.print_error(warning)
+  }
 }
 
 fn run() -> u8 {
@@ -158,7 +152,7 @@ fn run() -> u8 {
     :list(files) => list(files, patterns)
     :dump(files) => dump(files, patterns)
     :gaps(files, options) => gaps(files, patterns, options)
-    :coverage(files, options) => cover(files, patterns, options)
+    :coverage(files, options) => coverage(files, patterns, options)
   }
 }
 

@@ -3,8 +3,9 @@ import csv
 import ./amounts { Percent }
 import ./channels { Pattern }
 import ./coverage { Coverage, Interval }
+import ./report_lines { line }
 import ./spans { Span, Tolerance }
-import ./survey { Survey, line }
+import ./survey { Survey }
 import ./times
 
 // What the user asks of each channel.
@@ -18,9 +19,9 @@ spec fn Demand.is_met_by(self, spans: [Span]) -> Bool {
 
 pub data Tally { channels: Size, short: Size = 0 }
 
-pub fn Tally.is_enough(self) -> Bool { @channels > 0 and @short == 0 }
+pub fn Tally.is_complete(self) -> Bool { @channels > 0 and @short == 0 }
 
-pub Tally is Shown {
+Tally is Shown {
   fn text(self) -> Text {
     "{@channels.with_noun("channel", "channels")}, {@short} short"
   }
@@ -28,7 +29,7 @@ pub Tally is Shown {
 
 // Passes `show` each channel's coverage, by name. An unmatched pattern is a channel with no
 // records. It can't be another's name, since it would have matched that.
-pub fn report(
+fn each_channel(
   gathered: Survey,
   unmatched: [Pattern],
   demand: Demand,
@@ -58,19 +59,34 @@ pub fn report(
   tally
 }
 
-pub fn print_channel(name: Str, found: Coverage, window: Interval, print: fn(Str)) {
-  for piece in found.missing {
-    print(line(name, "missing", piece.start, piece.end, piece.micros()))
-  }
+// Prints each channel's missing pieces and its share, and then the totals.
+pub fn print_report(gathered: Survey, unmatched: [Pattern], demand: Demand) -> Tally {
+  window = demand.window
+  tally = each_channel(gathered, unmatched, demand, (name, found) => {
+    for piece in found.missing {
+      Console.print(line(name, "missing", piece.start, piece.end, piece.micros()))
+    }
 
-  print("{line(name, "covered", window.start, window.end, found.covered)}  {found.share}%")
+    Console.print(
+      "{line(name, "covered", window.start, window.end, found.covered)}  {found.share}%"
+    )
+  })
+
+  Console.print("{tally}")
+  tally
 }
 
-pub const csv_heading = "channel,from,to,covered_seconds,missing_seconds,missing_pieces,percent"
+// Prints a heading and a row for each channel.
+pub fn print_csv(gathered: Survey, unmatched: [Pattern], demand: Demand) -> Tally {
+  Console.print("channel,from,to,covered_seconds,missing_seconds,missing_pieces,percent")
+  each_channel(gathered, unmatched, demand, (name, found) => {
+    Console.print(csv_row(name, found, demand.window))
+  })
+}
 
 // Returns a channel's row, with no line ending. The name has to stay as the ordinary report has it,
 // so this doesn't use `Writer.for_people`, which would put a ' before some.
-pub fn csv_row(name: Str, found: Coverage, window: Interval) -> Text {
+fn csv_row(name: Str, found: Coverage, window: Interval) -> Text {
   var writer = csv.Writer.for_programs(',', line_ending: :lf)
   writer.write_row([
     name,
