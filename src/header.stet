@@ -6,7 +6,7 @@
 //   13  location, 2 characters        34  sample rate multiplier   46  offset of the first blockette
 //   15  channel, 3 characters         36  activity flags
 //   18  network, 2 characters         37  other flags
-import ./byte_order { ByteOrder, is_reversed, unsigned }
+import ./byte_order { ByteOrder, unsigned }
 import ./times { Correction, Stamp }
 
 pub const header_size = 48
@@ -94,18 +94,6 @@ pub fn read_header(bytes: [u8], order: ByteOrder) -> Header {
     data_offset: order.u16_at(bytes, 44),
     first_blockette: order.u16_at(bytes, 46),
   }
-}
-
-pub proof fn copies_have_one_header(big: [u8], little: [u8]) {
-  require big.size >= header_size, little.size >= header_size
-  require is_reversed(big, little, 20, 2), is_reversed(big, little, 22, 2)
-  require big[24] == little[24], big[25] == little[25], big[26] == little[26]
-  require is_reversed(big, little, 28, 2), is_reversed(big, little, 30, 2)
-  require is_reversed(big, little, 32, 2), is_reversed(big, little, 34, 2)
-  require big[36] == little[36], is_reversed(big, little, 40, 4)
-  require is_reversed(big, little, 44, 2), is_reversed(big, little, 46, 2)
-
-  claim read_header(big, :big) == read_header(little, :little)
 }
 
 // Returns NETWORK.STATION.LOCATION.CHANNEL.

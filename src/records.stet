@@ -1,6 +1,8 @@
 // A whole data record: its header, its blockettes and its samples.
-import ./blockettes { Blockettes, FineTiming, Layout, max_record_size }
-import ./byte_order { ByteOrder, is_reversed, signed }
+part proofs/copies
+
+import ./blockettes { Blockettes, FineTiming, Layout, chain_end, find, max_record_size }
+import ./byte_order { ByteOrder, is_reversed, signed, unsigned }
 import ./header { Header, header_size }
 import ./manual
 import ./problems { Damage, Unsupported }
@@ -30,14 +32,6 @@ pub fn Samples.value(self, index: Int) -> i32 {
     :int16 => @order.i16_at(@bytes, 2 * index)
     :int32 => @order.i32_at(@bytes, 4 * index)
   }
-}
-
-pub proof fn copies_have_one_value(big: Samples, little: Samples, index: Int) {
-  require big.order is :big, little.order is :little, big.encoding == little.encoding
-  require 0 <= index < big.span.count, index < little.span.count
-  require is_reversed(big.bytes, little.bytes, index * big.encoding.width, big.encoding.width)
-
-  claim big.value(index) == little.value(index)
 }
 
 // An empty record only carries blockettes.

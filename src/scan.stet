@@ -3,9 +3,10 @@
 // A record's *head* is its fixed header and its chain of blockettes. A head inside a record shows
 // that the record was cut, unless it's a *scrap*: one that's only whole if it runs on into another
 // head, which begins just at that record's end. Quiet samples can spell a scrap by chance.
-import ./blockettes { max_record_size }
-import ./byte_order { ByteOrder }
-import ./cuts
+part proofs/cuts, proofs/joins, proofs/prefixes
+
+import ./blockettes { chain_end, find, max_record_size }
+import ./byte_order { ByteOrder, unsigned }
 import ./header { header_size }
 import ./manual
 import ./problems { Damage, Unsupported }
@@ -113,7 +114,7 @@ pub fn next_piece(window: [u8]) -> Piece {
 }
 
 // Ends the piece at the first head inside it, even if that's a scrap.
-pub fn piece_counting_scraps(window: [u8]) -> Piece {
+fn piece_counting_scraps(window: [u8]) -> Piece {
   require not window.is_empty()
   claim never panics
   claim terminates
@@ -149,9 +150,9 @@ fn piece_ignoring_scraps(window: [u8]) -> Piece {
 
   view = until_join(window)
   piece = piece_counting_scraps(view)
-  proof cuts.a_prefix_shows_nothing_new(window, view.size)
+  proof a_prefix_shows_nothing_new(window, view.size)
   proof if view.size < window.size and piece.finding is :record(record) {
-    cuts.a_prefix_has_the_same_record(window, view.size, record)
+    a_prefix_has_the_same_record(window, view.size, record)
   }
 
   piece
@@ -159,7 +160,7 @@ fn piece_ignoring_scraps(window: [u8]) -> Piece {
 
 // Returns just the window's first record if another's head begins at its end, and otherwise the
 // whole window.
-pub fn until_join(window: [u8]) -> [u8] {
+fn until_join(window: [u8]) -> [u8] {
   claim result.size <= window.size and result == window[..result.size]
   claim result.size == window.size
     or (result.size >= header_size and has_join_at(window, result.size))
@@ -170,8 +171,8 @@ pub fn until_join(window: [u8]) -> [u8] {
   // What follows could also make it sound, and longer, in the order that's tried first.
   likelier = header.likelier_order(window)
   view = until_join_in_order(window, likelier)
-  proof cuts.a_prefix_has_the_same_head(window, view.size, likelier.other())
-  proof cuts.a_prefix_shows_nothing_new(window, view.size)
+  proof a_prefix_has_the_same_head(window, view.size, likelier.other())
+  proof a_prefix_shows_nothing_new(window, view.size)
   until_join_in_order(view, likelier.other())
 }
 
@@ -181,7 +182,7 @@ fn until_join_in_order(window: [u8], order: ByteOrder) -> [u8] {
     or (result.size >= header_size and manual.is_sound(result, order))
 
   size = records.size_in_order(window, order) else return window
-  proof cuts.only_the_head_matters(window, window[..size], order)
+  proof only_the_head_matters(window, window[..size], order)
   if records.has_head(window[size..]) { window[..size] } else { window }
 }
 

@@ -1,10 +1,5 @@
-// The proof that a record's head is recognized whatever follows it, so that a cut record is never
-// read with all of that head among its samples. There's no code here.
-import ./blockettes { chain_end, find }
-import ./byte_order { ByteOrder, unsigned }
-import ./manual
-import ./records { Record }
-import ./scan { has_head_at, has_record_at, is_scrap, next_piece }
+// Why a record's head means the same whatever follows it. The claims about `next_piece` use these.
+part of scan
 
 // Whether both begin with the fixed header and the chain of blockettes that `a` has.
 pub spec fn share_head(a: [u8], b: [u8], order: ByteOrder) -> Bool {
@@ -17,31 +12,8 @@ spec fn agree_until(a: [u8], b: [u8], end: Int) -> Bool {
   end <= a.size and end <= b.size and every i in 0..end { a[i] == b[i] }
 }
 
-// If any sound record's head lies at an offset, no record is read across that offset, unless
-// the head runs on into another that begins just at that record's end.
-pub proof fn no_head_is_read_as_samples(window: [u8], at: Int, other: [u8], order: ByteOrder) {
-  require 1 <= at < window.size <= 1 << 48
-  require share_head(other, window[at..], order), manual.is_sound(other, order)
-  claim next_piece(window).size <= at or is_scrap(window, at)
-
-  only_the_head_matters(other, window[at..], order)
-}
-
-// A sound record with no other inside it is never taken for a scrap, whatever was cut before it.
-pub proof fn no_sound_record_is_missed(window: [u8], at: Int, size: Int, order: ByteOrder) {
-  require 1 <= at, at + 48 <= window.size <= 1 << 48
-  require manual.is_sound(window[at..], order), manual.has_size(window[at..], order, size)
-  require every inside in at + 1..at + size { not has_head_at(window, inside) }
-  claim next_piece(window).size <= at
-
-  prove has_head_at(window, at)
-  prove every end in at + size..window.size { has_head_at(window[..end], at) } by {
-    only_the_head_matters(window[at..], window[..end][at..], order)
-  }
-}
-
-// So a sound head is just what "would be sound if the file went on" means.
-pub proof fn only_the_head_matters(a: [u8], b: [u8], order: ByteOrder) {
+// A sound head is just what "would be sound if the file went on" means.
+proof fn only_the_head_matters(a: [u8], b: [u8], order: ByteOrder) {
   require share_head(a, b, order), manual.has_sound_head(a, order)
   claim b.size >= 48 and manual.has_sound_head(b, order)
   claim if manual.is_within(a, order, b.size) { manual.is_sound(b, order) }
@@ -51,7 +23,7 @@ pub proof fn only_the_head_matters(a: [u8], b: [u8], order: ByteOrder) {
 }
 
 // A head that lies within the first bytes says the same when there are more.
-pub proof fn a_prefix_has_the_same_head(bytes: [u8], size: Int, order: ByteOrder) {
+proof fn a_prefix_has_the_same_head(bytes: [u8], size: Int, order: ByteOrder) {
   require 0 <= size <= bytes.size
   claim if size >= 48 and manual.has_sound_head(bytes[..size], order) {
     first = manual.first_blockette(bytes, order)
@@ -70,7 +42,7 @@ pub proof fn a_prefix_has_the_same_head(bytes: [u8], size: Int, order: ByteOrder
   }
 }
 
-pub proof fn a_prefix_has_the_same_record(bytes: [u8], size: Int, record: Record) {
+proof fn a_prefix_has_the_same_record(bytes: [u8], size: Int, record: Record) {
   require 48 <= size <= bytes.size
   require manual.has_sound_head(bytes[..size], record.header_order), record.is_in(bytes[..size])
   claim record.is_in(bytes)
@@ -78,7 +50,7 @@ pub proof fn a_prefix_has_the_same_record(bytes: [u8], size: Int, record: Record
   a_prefix_has_the_same_head(bytes, size, record.header_order)
 }
 
-pub proof fn a_prefix_shows_nothing_new(window: [u8], size: Int) {
+proof fn a_prefix_shows_nothing_new(window: [u8], size: Int) {
   require 0 <= size <= window.size <= 1 << 48
   claim every at in 0..size {
     if has_head_at(window[..size], at) { has_head_at(window, at) }

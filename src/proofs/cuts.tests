@@ -1,4 +1,4 @@
-import ./made_up { Plan }
+import ../made_up { Plan }
 
 // Otherwise the proof might be about heads that no writer makes.
 test "a record shares its head with any part of it that has the blockettes" {

@@ -1,10 +1,5 @@
-// The proof that a record is judged as it is alone when another follows it. There's no code here.
-import ./byte_order { ByteOrder }
-import ./cuts
-import ./header
-import ./manual
-import ./records
-import ./scan { Piece, piece_counting_scraps, has_head_at, has_record_at, until_join, next_piece }
+// Why a record is judged as it is alone when another follows it.
+part of scan
 
 // Whether the window begins with a record of this size, and then another's head. If the first is
 // sound in both byte orders, its header has to point to this one.
@@ -18,7 +13,7 @@ pub spec fn is_joined(window: [u8], size: Int, order: ByteOrder) -> Bool {
 
 pub proof fn a_joined_record_is_judged_alone(window: [u8], size: Int, order: ByteOrder) {
   require is_joined(window, size, order)
-  claim are_alike(next_piece(window), next_piece(window[..size]))
+  claim have_same_verdict(next_piece(window), next_piece(window[..size]))
 
   the_same_bytes_are_in_view(window, size, order)
   what_is_read_joined_is_read_alone(window, size, order)
@@ -28,7 +23,7 @@ pub proof fn a_joined_record_is_judged_alone(window: [u8], size: Int, order: Byt
 }
 
 // A record's length and byte order settle the rest, by the claims of `next_piece`.
-spec fn are_alike(a: Piece, b: Piece) -> Bool {
+spec fn have_same_verdict(a: Piece, b: Piece) -> Bool {
   a.size == b.size and match a.finding {
     :record(record) => b.finding is :record(other) and other.header_order == record.header_order
     :unsupported(_, _) => b.finding is :unsupported(_, _)
@@ -40,18 +35,18 @@ proof fn the_same_bytes_are_in_view(window: [u8], size: Int, order: ByteOrder) {
   require is_joined(window, size, order)
   claim until_join(window) == until_join(window[..size])
 
-  cuts.a_prefix_has_the_same_head(window, size, order)
-  cuts.a_prefix_has_the_same_head(window, size, order.other())
+  a_prefix_has_the_same_head(window, size, order)
+  a_prefix_has_the_same_head(window, size, order.other())
   prove header.likelier_order(window) == header.likelier_order(window[..size])
 }
 
 proof fn what_is_read_joined_is_read_alone(window: [u8], size: Int, order: ByteOrder) {
   require is_joined(window, size, order)
   claim piece_counting_scraps(window).finding is :damaged(_)
-    or are_alike(piece_counting_scraps(window), piece_counting_scraps(window[..size]))
+    or have_same_verdict(piece_counting_scraps(window), piece_counting_scraps(window[..size]))
 
   it_is_decoded_alike(window, size, order)
-  cuts.a_prefix_shows_nothing_new(window, size)
+  a_prefix_shows_nothing_new(window, size)
 }
 
 proof fn it_is_decoded_alike(window: [u8], size: Int, order: ByteOrder) {
@@ -64,14 +59,14 @@ proof fn it_is_decoded_alike(window: [u8], size: Int, order: ByteOrder) {
     and alone.layout.record_size == size
     and (joined.content is :unsupported(_)) == (alone.content is :unsupported(_))
 
-  cuts.a_prefix_has_the_same_head(window, size, order)
-  cuts.a_prefix_has_the_same_head(window, size, order.other())
+  a_prefix_has_the_same_head(window, size, order)
+  a_prefix_has_the_same_head(window, size, order.other())
   prove manual.is_sound(window, order)
   prove header.shows_order(window[..size], order)
     or not manual.is_sound(window[..size], order.other())
   if records.read_record(window[..size]) returns alone {
     prove alone.header_order == order
-    cuts.a_prefix_has_the_same_record(window, size, alone)
+    a_prefix_has_the_same_record(window, size, alone)
   }
 }
 
@@ -80,5 +75,5 @@ proof fn all_that_is_read_alone_is_in_view(window: [u8], size: Int, order: ByteO
   claim piece_counting_scraps(window[..size]).finding is :damaged(_)
     or until_join(window[..size]) == window[..size]
 
-  cuts.a_prefix_has_the_same_head(window, size, order.other())
+  a_prefix_has_the_same_head(window, size, order.other())
 }

@@ -1,4 +1,4 @@
-import ./made_up { Plan }
+import ../made_up { Plan }
 
 // Otherwise the proof might be about records that no writer makes.
 test "a record is joined to the next once that one's blockettes are there" {

@@ -1,4 +1,4 @@
-import ./made_up { Plan }
+import ../made_up { Plan }
 
 // Otherwise the proof might be about pairs of records that no writer makes.
 test "the copies that the proof is about are the ones that a writer makes" {

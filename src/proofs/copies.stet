@@ -1,10 +1,5 @@
-// The proof that big-endian and little-endian copies of a whole record give the same samples and
-// times. There's no code here.
-import ./blockettes { chain_end, find }
-import ./byte_order { is_reversed, unsigned }
-import ./header
-import ./manual
-import ./records { Record, read_record }
+// Why big-endian and little-endian copies of a record give the same samples and times.
+part of records
 
 // Whether `little` begins with the record that `big` does, with each number's bytes turned around.
 // Whatever isn't read, such as padding and the bodies of other blockettes, may differ.
@@ -61,7 +56,7 @@ spec fn do_chains_match(big: [u8], little: [u8], at: Int) -> Bool {
 
 // Whether the records have the same channel, start and length, and the same samples at the same
 // times.
-pub spec fn are_alike(a: Record, b: Record) -> Bool {
+pub spec fn have_same_data(a: Record, b: Record) -> Bool {
   a.channel == b.channel
     and a.start == b.start
     and a.layout.record_size == b.layout.record_size
@@ -86,7 +81,7 @@ pub proof fn copies_are_alike(big: [u8], little: [u8]) {
   require are_unambiguous(big, little)
     or (manual.is_sound(big, :big) and header.shows_order(big, :big))
   claim (read_record(big) succeeds) == (read_record(little) succeeds)
-  claim if read_record(big) returns a { read_record(little) returns b and are_alike(a, b) }
+  claim if read_record(big) returns a { read_record(little) returns b and have_same_data(a, b) }
 
   prove if header.shows_order(big, :big) { header.shows_order(little, :little) }
 
@@ -94,6 +89,30 @@ pub proof fn copies_are_alike(big: [u8], little: [u8]) {
   prove if read_record(big) returns a { a.header_order is :big }
   prove if read_record(little) returns b { b.header_order is :little }
   prove header.channel_name(big) == header.channel_name(little)
+}
+
+// `copies_are_alike` only compares the corrected starts. This adds the correction and its flag,
+// which `list` shows, and holds for any header, even one that's sound in both byte orders.
+pub proof fn copies_have_one_header(big: [u8], little: [u8]) {
+  require big.size >= header_size, little.size >= header_size
+  require is_reversed(big, little, 20, 2), is_reversed(big, little, 22, 2)
+  require big[24] == little[24], big[25] == little[25], big[26] == little[26]
+  require is_reversed(big, little, 28, 2), is_reversed(big, little, 30, 2)
+  require is_reversed(big, little, 32, 2), is_reversed(big, little, 34, 2)
+  require big[36] == little[36], is_reversed(big, little, 40, 4)
+  require is_reversed(big, little, 44, 2), is_reversed(big, little, 46, 2)
+
+  claim header.read_header(big, :big) == header.read_header(little, :little)
+}
+
+// In `copies_are_alike`, each copy's header has its samples' byte order. This holds whatever the
+// header's order is, so it adds the records that mix the two, or are sound in both.
+pub proof fn copies_have_one_value(big: Samples, little: Samples, index: Int) {
+  require big.order is :big, little.order is :little, big.encoding == little.encoding
+  require 0 <= index < big.span.count, index < little.span.count
+  require is_reversed(big.bytes, little.bytes, index * big.encoding.width, big.encoding.width)
+
+  claim big.value(index) == little.value(index)
 }
 
 proof fn copies_mean_the_same(big: [u8], little: [u8]) {
