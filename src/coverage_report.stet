@@ -19,7 +19,7 @@ spec fn Demand.is_met_by(self, spans: [Span]) -> Bool {
 
 pub data Tally { channels: Size, short: Size = 0 }
 
-pub fn Tally.is_complete(self) -> Bool { @channels > 0 and @short == 0 }
+pub fn Tally.passes(self) -> Bool { @channels > 0 and @short == 0 }
 
 Tally is Shown {
   fn text(self) -> Text {

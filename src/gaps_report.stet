@@ -10,7 +10,7 @@ pub data Totals { channels: Size, stretches: Size = 0, gaps: Size = 0, overlaps:
 
 pub fn Totals.is_continuous(self) -> Bool { @gaps == 0 and @overlaps == 0 }
 
-pub fn Totals.is_complete(self) -> Bool { @channels > 0 and @is_continuous() }
+pub fn Totals.passes(self) -> Bool { @channels > 0 and @is_continuous() }
 
 Totals is Shown {
   fn text(self) -> Text {

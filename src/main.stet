@@ -96,7 +96,7 @@ fn gaps(files: Files, patterns: [Pattern], tolerance: ToleranceOption) -> u8 {
 
   totals = gaps_report.print_report(survey, tolerance.value())
   warn_of_left_out(outcome.reading, :stdout)
-  exit_code(outcome.report_unmatched(), totals.is_complete())
+  exit_code(outcome.report_unmatched(), totals.passes())
 }
 
 fn coverage(files: Files, patterns: [Pattern], options: CoverageOptions) -> u8 {
@@ -126,7 +126,7 @@ fn coverage(files: Files, patterns: [Pattern], options: CoverageOptions) -> u8 {
   }
 
   warn_of_left_out(outcome.reading, warnings)
-  exit_code(outcome.reading, tally.is_complete())
+  exit_code(outcome.reading, tally.passes())
 }
 
 type Stream = stdout | stderr
