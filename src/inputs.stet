@@ -30,12 +30,8 @@ fn fate_of(take finding: Finding, edit choice: Choice) -> Fate {
     } else {
       result is :passed_over
     }
-    :unsupported(channel, what) => if is_chosen(channel, choice.patterns) {
-      result is :reported(:unsupported(same)) and same == what
-    } else {
-      result is :passed_over
-    }
-    :damaged(damage) => result is :reported(:damaged(same)) and same == damage
+    :unusable(_, some(channel)) if not is_chosen(channel, choice.patterns) => result is :passed_over
+    :unusable(problem, _) => result is :reported(same) and same == problem
   }
 
   match take finding {
@@ -44,12 +40,10 @@ fn fate_of(take finding: Finding, edit choice: Choice) -> Fate {
       if record.content is :samples(_) { choice.note_samples(record.channel) }
       :used(record)
     }
-    :unsupported(channel, what) => if choice.includes(channel) {
-      :reported(:unsupported(what))
-    } else {
-      :passed_over
+    :unusable(problem, channel) => {
+      if channel is some(known) and not choice.includes(known) { return :passed_over }
+      :reported(problem)
     }
-    :damaged(damage) => :reported(:damaged(damage))
   }
 }
 
@@ -205,7 +199,7 @@ fn read_records(
     match fate {
       :used(record) => is_chosen(record.channel, old choice.patterns)
       :passed_over => last scan.next_piece(window) returned piece
-        and piece.finding is not :damaged(_)
+        and piece.finding is not :unusable(:damaged(_), _)
         and end == start + piece.size
         and not is_chosen(header.channel_name(window), old choice.patterns)
       :reported(_) => true

@@ -9,15 +9,15 @@ import ./blockettes { chain_end, find, max_record_size }
 import ./byte_order { ByteOrder, unsigned }
 import ./header { header_size }
 import ./manual
-import ./problems { Damage, Unsupported }
+import ./problems { Problem, Unsupported }
 import ./records { Record }
 
 // `next_piece` has to see this many bytes, or all that are left: a record, and any that starts
 // inside it.
 pub const lookahead = 2 * max_record_size
 
-// Damage has no channel, since none of its bytes can be trusted.
-pub type Finding = record(Record) | unsupported(channel: Text, what: Unsupported) | damaged(Damage)
+// An unsupported record has a channel. Damage doesn't, since none of its bytes can be trusted.
+pub type Finding = record(Record) | unusable(problem: Problem, channel: Text?)
 
 pub data Piece { size: Size, finding: Finding }
 
@@ -79,17 +79,18 @@ spec fn Piece.describes(self, window: [u8], view: [u8]) -> Bool {
       and record.content is not :unsupported(_)
       and @size == record.layout.record_size
 
-    :unsupported(channel, _) => has_record_at(window, 0)
+    :unusable(:unsupported(_), channel) => has_record_at(window, 0)
       and (is_unsupported(window, @size) or is_unsupported(view, @size))
       and channel == header.channel_name(window)
 
     // A sound record is only called damaged if another starts inside it.
-    :damaged(damage) => if has_record_at(window, 0) {
-      damage is :runs_into_next
-        and has_head_at(window, @size)
-        and records.read_record(view) returns record
-        and @size < record.layout.record_size
-    }
+    :unusable(:damaged(damage), channel) => channel is none
+      and if has_record_at(window, 0) {
+        damage is :runs_into_next
+          and has_head_at(window, @size)
+          and records.read_record(view) returns record
+          and @size < record.layout.record_size
+      }
   }
 }
 
@@ -109,7 +110,7 @@ pub fn next_piece(window: [u8]) -> Piece {
   // Stopping at a join can only hide heads, so it only matters if there's one inside the record.
   // To look for a join after every record would make reading about a tenth slower.
   piece = piece_counting_scraps(window)
-  if piece.finding is not :damaged(:runs_into_next) { return piece }
+  if piece.finding is not :unusable(:damaged(:runs_into_next), _) { return piece }
   piece_ignoring_scraps(window)
 }
 
@@ -126,18 +127,21 @@ fn piece_counting_scraps(window: [u8]) -> Piece {
   record = records.read_record(window) catch damage {
     // A damaged record's length can't be trusted, so the next record may start at any byte.
     limit = min(window.size, max_record_size)
-    return Piece { size: find_head(window, 1, limit) else limit, finding: :damaged(damage) }
+    return Piece {
+      size: find_head(window, 1, limit) else limit,
+      finding: :unusable(:damaged(damage), none),
+    }
   }
 
   // There's another inside this one if it lost its tail, or its length is too large. Samples could
   // spell one too, but the bytes can't settle that.
   size = record.layout.record_size
   if find_head(window, 1, size) is some(at) {
-    return Piece { size: at, finding: :damaged(:runs_into_next) }
+    return Piece { size: at, finding: :unusable(:damaged(:runs_into_next), none) }
   }
 
   if record.content is :unsupported(what) {
-    return Piece { size, finding: :unsupported(record.channel, what) }
+    return Piece { size, finding: :unusable(:unsupported(what), record.channel) }
   }
 
   Piece { size, finding: :record(record) }

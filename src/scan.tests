@@ -7,12 +7,7 @@ fn pieces(file: [u8]) -> List<(Int, Problem?)> {
   var found = List<(Int, Problem?)>(), at = 0
   while at < file.size {
     piece = next_piece(file[at..])
-    problem: Problem? = match piece.finding {
-      :record(_) => none
-      :unsupported(_, what) => :unsupported(what)
-      :damaged(damage) => :damaged(damage)
-    }
-
+    problem = if piece.finding is :unusable(reason, _) { some(reason) } else { none }
     found.push((piece.size, problem))
     at += piece.size
   }

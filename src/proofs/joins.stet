@@ -26,8 +26,8 @@ pub proof fn a_joined_record_is_judged_alone(window: [u8], size: Int, order: Byt
 spec fn have_same_verdict(a: Piece, b: Piece) -> Bool {
   a.size == b.size and match a.finding {
     :record(record) => b.finding is :record(other) and other.header_order == record.header_order
-    :unsupported(_, _) => b.finding is :unsupported(_, _)
-    :damaged(_) => b.finding is :damaged(_)
+    :unusable(:unsupported(_), _) => b.finding is :unusable(:unsupported(_), _)
+    :unusable(:damaged(_), _) => b.finding is :unusable(:damaged(_), _)
   }
 }
 
@@ -42,7 +42,7 @@ proof fn the_same_bytes_are_in_view(window: [u8], size: Int, order: ByteOrder) {
 
 proof fn what_is_read_joined_is_read_alone(window: [u8], size: Int, order: ByteOrder) {
   require is_joined(window, size, order)
-  claim piece_counting_scraps(window).finding is :damaged(_)
+  claim piece_counting_scraps(window).finding is :unusable(:damaged(_), _)
     or have_same_verdict(piece_counting_scraps(window), piece_counting_scraps(window[..size]))
 
   it_is_decoded_alike(window, size, order)
@@ -72,7 +72,7 @@ proof fn it_is_decoded_alike(window: [u8], size: Int, order: ByteOrder) {
 
 proof fn all_that_is_read_alone_is_in_view(window: [u8], size: Int, order: ByteOrder) {
   require is_joined(window, size, order)
-  claim piece_counting_scraps(window[..size]).finding is :damaged(_)
+  claim piece_counting_scraps(window[..size]).finding is :unusable(:damaged(_), _)
     or until_join(window[..size]) == window[..size]
 
   a_prefix_has_the_same_head(window, size, order.other())
