@@ -13,7 +13,7 @@ spec fn agree_until(a: [u8], b: [u8], end: Int) -> Bool {
 }
 
 // A sound head is just what "would be sound if the file went on" means.
-proof fn only_the_head_matters(a: [u8], b: [u8], order: ByteOrder) {
+pub proof fn only_the_head_matters(a: [u8], b: [u8], order: ByteOrder) {
   require share_head(a, b, order), manual.has_sound_head(a, order)
   claim b.size >= 48 and manual.has_sound_head(b, order)
   claim if manual.is_within(a, order, b.size) { manual.is_sound(b, order) }
@@ -23,7 +23,7 @@ proof fn only_the_head_matters(a: [u8], b: [u8], order: ByteOrder) {
 }
 
 // A head that lies within the first bytes says the same when there are more.
-proof fn a_prefix_has_the_same_head(bytes: [u8], size: Int, order: ByteOrder) {
+pub proof fn a_prefix_has_the_same_head(bytes: [u8], size: Int, order: ByteOrder) {
   require 0 <= size <= bytes.size
   claim if size >= 48 and manual.has_sound_head(bytes[..size], order) {
     first = manual.first_blockette(bytes, order)
@@ -42,7 +42,7 @@ proof fn a_prefix_has_the_same_head(bytes: [u8], size: Int, order: ByteOrder) {
   }
 }
 
-proof fn a_prefix_has_the_same_record(bytes: [u8], size: Int, record: Record) {
+pub proof fn a_prefix_has_the_same_record(bytes: [u8], size: Int, record: Record) {
   require 48 <= size <= bytes.size
   require manual.has_sound_head(bytes[..size], record.header_order), record.is_in(bytes[..size])
   claim record.is_in(bytes)
@@ -50,7 +50,7 @@ proof fn a_prefix_has_the_same_record(bytes: [u8], size: Int, record: Record) {
   a_prefix_has_the_same_head(bytes, size, record.header_order)
 }
 
-proof fn a_prefix_shows_nothing_new(window: [u8], size: Int) {
+pub proof fn a_prefix_shows_nothing_new(window: [u8], size: Int) {
   require 0 <= size <= window.size <= 1 << 48
   claim every at in 0..size {
     if has_head_at(window[..size], at) { has_head_at(window, at) }
