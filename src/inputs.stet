@@ -3,7 +3,9 @@ import cli
 import io
 import printf
 import system
+import ./changes
 import ./channels { Choice, Pattern, is_chosen }
+import ./complaints { complain }
 import ./header
 import ./problems { Problem, Skipped }
 import ./records { Record }
@@ -61,11 +63,11 @@ pub fn each_record(
   for file in files {
     name = printf.replace_control_chars(file.text())
     reading = (if file.path() is some(path) {
-      read_named_file(path, name, edit choice, visit)
+      changes.read_watched(path, input => read_file(input, name, edit choice, visit))
     } else {
       read_file(io.stdin(), name, edit choice, visit)
     }) catch e {
-      complain(name, if e.reason is :changed { "changed while it was read" } else { "{e.reason}" })
+      complain(name, :unreadable(e))
       Reading.failed
     }
 
@@ -77,48 +79,9 @@ pub fn each_record(
 
 // Names the unmatched patterns, and returns the reading, which isn't whole if there are any.
 pub fn Outcome.report_unmatched(self) -> Reading {
-  for pattern in @unmatched {
-    complain(channels.printable(pattern), "no channel with usable samples matches this pattern")
-  }
+  for pattern in @unmatched { complain(channels.printable(pattern), :unmatched_pattern) }
 
   if @reading is :whole and not @unmatched.is_empty() { :partial } else { @reading }
-}
-
-// Fails with `changed` if what was read may be a mixture of two versions. It asks the open file and
-// not its path, which may have been removed or given to another file meanwhile.
-fn read_named_file(
-  path: Path,
-  name: Str,
-  edit choice: Choice,
-  visit: fn(Record, Place),
-) -> Reading {
-  // A regular file only passes if it's longer after the reading, or has the size and time it had.
-  claim before read_file(_, _, _, _) { io.File.stat returned _ }
-  claim after read_file(_, _, _, _) returned _ { io.File.stat called }
-  claim if succeeds {
-    last io.File.stat(_) returned latest and every io.File.stat(_) returned earlier {
-      earlier.kind is not :file
-        or latest.size > earlier.size
-        or (latest.size == earlier.size and latest.modified == earlier.modified)
-    }
-  }
-
-  file = io.open(path)
-  opened = file.stat()
-  reading = read_file(file.reader(), name, edit choice, visit) catch e {
-    fail_if_overwritten(file, opened)  // A read fails if it finds that the file has shrunk.
-    fail e
-  }
-
-  fail_if_overwritten(file, opened)
-  reading
-}
-
-// Unlike `io.File.fail_if_changed`, this lets a file grow, as one does while it's being recorded.
-fn fail_if_overwritten(file: io.File, opened: io.Stat) {
-  now = file.stat()
-  is_rewritten = now.size == opened.size and now.modified != opened.modified
-  if opened.kind is :file and (now.size < opened.size or is_rewritten) { fail file.error(:changed) }
 }
 
 fn read_file(
@@ -136,12 +99,12 @@ fn read_file(
   claim if succeeds { complain called or read_records returned _ }
 
   if input.fill(scan.lookahead) == 0 {
-    complain(name, "the file is empty")
+    complain(name, :empty_file)
     return :partial
   }
 
   if scan.other_format(input.buffered()) is some(format) {
-    complain(name, "{Problem.unsupported(format)}")
+    complain(name, :other_format(format))
     return :partial
   }
 
@@ -267,8 +230,6 @@ fn account_for(start: Size, end: Size, fate: Fate, name: Str, visit: fn(Record, 
   match fate {
     :used(record) => visit(record, Place { file: name, offset: start })
     :passed_over => {}
-    :reported(problem) => complain(name, "bytes {start} to {end - 1}: {problem}")
+    :reported(problem) => complain(name, :skipped(Skipped { start, end, problem }))
   }
 }
-
-fn complain(name: Str, message: Str) { io.print_error("mseed: {name}: {message}") }

@@ -6,6 +6,7 @@ import io
 import ./amounts { Percent, Time }
 import ./coverage_report { Demand }
 import ./channels { Pattern, Patterns }
+import ./complaints
 import ./coverage { Interval }
 import ./gaps_report
 import ./inputs { Reading }
@@ -144,7 +145,7 @@ fn run() -> u8 {
   // Once the command line is accepted, the files are read, and the exit code is 2 or 3 just if a
   // problem was reported.
   claim after cli.read(_, _, _, _, _) returned _ { inputs.each_record called }
-  claim if inputs.each_record called { (result >= 2) == inputs.complain called }
+  claim if inputs.each_record called { (result >= 2) == complaints.complain called }
 
   arguments = cli.read<Arguments>("mseed") catch e { return cli.report(e) }
   patterns = arguments.patterns
