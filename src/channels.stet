@@ -1,7 +1,10 @@
-// Which channels the user chose.
+// Which channels the user chose, and so what becomes of each thing that's found in a file.
 import cli
 import glob
 import printf
+import ./problems { Problem }
+import ./records { Record }
+import ./scan { Finding }
 
 // A channel's whole name as it's printed, in which `?` is any one character and `*` is any run. A
 // name may begin with a dash, so a pattern may too.
@@ -32,7 +35,7 @@ pub fn Choice.new(take patterns: List<Pattern>) -> Choice {
   Choice { patterns, verdicts: Map(), with_samples: Set() }
 }
 
-pub fn Choice.includes(edit self, channel: Str) -> Bool {
+fn Choice.includes(edit self, channel: Str) -> Bool {
   claim result == is_chosen(channel, @patterns) and @patterns == old @patterns
 
   if @patterns.is_empty() { return true }
@@ -44,8 +47,37 @@ pub fn Choice.includes(edit self, channel: Str) -> Bool {
 }
 
 // Notes that the channel has usable samples.
-pub fn Choice.note_samples(edit self, channel: Str) {
+fn Choice.note_samples(edit self, channel: Str) {
   if not @patterns.is_empty() { @with_samples.add(channel) }
+}
+
+// What's done with a range of a file.
+pub type Fate = used(Record) | passed_over | reported(Problem)
+
+// A file is divided before the patterns are looked at, so they can't change what's found in it.
+pub fn Choice.fate_of(edit self, take finding: Finding) -> Fate {
+  claim @patterns == old @patterns
+  claim match old finding {
+    :record(record) => if is_chosen(record.channel, @patterns) {
+      result is :used(used) and identical(used, record)
+    } else {
+      result is :passed_over
+    }
+    :unusable(_, some(channel)) if not is_chosen(channel, @patterns) => result is :passed_over
+    :unusable(problem, _) => result is :reported(same) and same == problem
+  }
+
+  match take finding {
+    :record(record) => {
+      if not @includes(record.channel) { return :passed_over }
+      if record.content is :samples(_) { @note_samples(record.channel) }
+      :used(record)
+    }
+    :unusable(problem, channel) => {
+      if channel is some(known) and not @includes(known) { return :passed_over }
+      :reported(problem)
+    }
+  }
 }
 
 // Returns each pattern, once, that matches no channel with usable samples.
