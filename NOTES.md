@@ -28,12 +28,11 @@
     modification time, is never called complete.
 
 ## Other rules
-- A channel is its network, station, location and channel codes. The quality letter doesn't divide it.
+- The quality letter doesn't divide a channel.
 - In a channel's name, padding is dropped, and any byte but a letter, a digit, `-` or `_` shows as `%XX`.
-- Blockette 1001's microseconds are always added. The flag only speaks for the header's correction.
 - A header's byte order is the one in which the record is sound, or if both are, the one that puts its
   first blockette nearer. The samples' order is blockette 1000's, and `list` shows both if they differ.
-- A rate multiplier of 0 counts as 1. Samples with a rate factor of 0 are unsupported.
+- A rate multiplier of 0 counts as 1. A rate factor of 0 means that there's no rate.
 - In a header, second 60 counts as the next minute's first. `--from` and `--to` refuse it, as they do hour
   24, and a `Z` after a date alone.
 - A record with no samples is listed, whatever its encoding, and plays no part in stretches.
@@ -45,7 +44,6 @@
 - When rates change, an early start is judged by every earlier record, each by its own tolerance. A start
   is a gap if it's late for the one that ends last, unless records overlap and it continues a slower stretch.
 - Records that repeat a run of time make a stretch of their own, which is reported as one overlap.
-- `gaps` only reports gaps between a channel's records, and not time before its first or after its last.
 - Times are shown rounded down to a microsecond, and `gaps` rounds the lengths of gaps and overlaps up. A
   tolerance is a whole number of microseconds.
 - For `coverage`, a record's time runs to its exact end, one period after its last sample. Even a fraction
@@ -55,8 +53,6 @@
 - In a pattern, only `?` and `*` are special, and a name's `%XX` is three characters.
 - A pattern that matches nothing is named once, however often it's given. It doesn't make `gaps` say that
   some input couldn't be used.
-- Nothing is short of `--min 0`, even a pattern that matches nothing.
-- The CSV leaves a name as it is, even if a spreadsheet would take it for a formula.
 - A control character in a pattern, such as a line break, shows as U+FFFD, in the CSV too. There a name
   that begins with a byte-order mark is also quoted.
 - A record is 64 bytes to 1 MiB long, and its times lie in the years 0 to 9999. Any other is damaged.
@@ -64,7 +60,6 @@
 - Blank or zero padding between records is reported as damage. Adjacent damage gets one report, with
   its first reason, and so do adjacent records that are unsupported for the same reason.
 - A cut record's chain of blockettes is there if each one's type and link are, and all of 1000 and 1001.
-- The format has no checksum, so damage that leaves a well-formed file can't be noticed.
 - A full SEED volume or a miniSEED 3 file is recognized by its first bytes, and none of it is read.
   If one was appended to another file, what isn't a miniSEED 2 record in it is reported as damage.
 - If a read fails partway, that's reported, and the last megabytes before it may not be. Nor is a run of
