@@ -183,7 +183,6 @@ pub proof fn inner_is_no_more_lenient(outer: Span, inner: Span, next: Int, toler
     // The inner record lies in the outer's last half period, and is at least its own period long.
     prove 2 * (outer.end - inner.start) * a <= p
     prove (outer.end - inner.start) * b >= inner.count * q
-    prove (outer.end - inner.start) * b >= q
     if is_late(outer, next, tolerance) { prove (next - outer.end) * b >= q }
   }
 }

@@ -129,16 +129,21 @@ fn join_sorted(spans: [Span], tolerance: Tolerance) -> List<Stretch> {
   for done, span in spans {
     // Each of the claims above holds for the records so far.
     invariant is_in_order(stretches)
+
+    // A record that's still to come can't begin a stretch out of order.
     invariant every stretch in stretches {
       every i in done..spans.size { stretch.start <= spans[i].start }
     }
 
+    // No record has been left out.
     invariant every i in 0..done {
       any stretch in stretches { stretch.covers(spans[i]) }
     }
 
     invariant every stretch in stretches { stretch.is_made_of(spans) }
     invariant bridges_no_gap(stretches, spans, tolerance)
+
+    // Records that overlap lie in different stretches, and each record has been counted once.
     invariant parts_overlaps(stretches, spans, done, tolerance)
     invariant stretches.sum(stretch => stretch.records) == done
     invariant stretches.sum(stretch => stretch.samples) == spans[..done].sum(each => each.count)

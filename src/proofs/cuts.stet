@@ -19,7 +19,6 @@ pub proof fn no_sound_record_is_missed(window: [u8], at: Int, size: Int, order: 
   require every inside in at + 1..at + size { not has_head_at(window, inside) }
   claim next_piece(window).size <= at
 
-  prove has_head_at(window, at)
   prove every end in at + size..window.size { has_head_at(window[..end], at) } by {
     only_the_head_matters(window[at..], window[..end][at..], order)
   }
