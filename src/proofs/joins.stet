@@ -15,9 +15,9 @@ pub proof fn a_joined_record_is_judged_alone(window: [u8], size: Int, order: Byt
   require is_joined(window, size, order)
   claim have_same_verdict(next_piece(window), next_piece(window[..size]))
 
-  the_same_bytes_are_in_view(window, size, order)
+  the_same_bytes_are_judged(window, size, order)
   what_is_read_joined_is_read_alone(window, size, order)
-  all_that_is_read_alone_is_in_view(window, size, order)
+  what_is_read_alone_has_no_join(window, size, order)
   it_is_decoded_alike(window, size, order)
   prove has_record_at(window, 0) and has_record_at(window[..size], 0)
 }
@@ -31,7 +31,7 @@ spec fn have_same_verdict(a: Piece, b: Piece) -> Bool {
   }
 }
 
-proof fn the_same_bytes_are_in_view(window: [u8], size: Int, order: ByteOrder) {
+proof fn the_same_bytes_are_judged(window: [u8], size: Int, order: ByteOrder) {
   require is_joined(window, size, order)
   claim until_join(window) == until_join(window[..size])
 
@@ -70,7 +70,7 @@ proof fn it_is_decoded_alike(window: [u8], size: Int, order: ByteOrder) {
   }
 }
 
-proof fn all_that_is_read_alone_is_in_view(window: [u8], size: Int, order: ByteOrder) {
+proof fn what_is_read_alone_has_no_join(window: [u8], size: Int, order: ByteOrder) {
   require is_joined(window, size, order)
   claim piece_counting_scraps(window[..size]).finding is :unusable(:damaged(_), _)
     or until_join(window[..size]) == window[..size]
